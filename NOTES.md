@@ -1,0 +1,18 @@
+# Notes
+
+## Open questions
+- **Should a batch with a trait that's too common still get an order?** The spec says that the package "says so before searching", and not what follows. `arrange` fails and gives no order. A line has to run regardless, so `arrange_anyway` skips that check.
+- **Is a trait without a limit a mistake?** The spec gives "a window limit for each trait", so it's refused, in the batch and in the tail. Otherwise a misspelled trait would go unspaced and unreported.
+- **Which order is better, when neither fits?** The spec doesn't say. Several windows that are slightly over are preferred to one that's far over, and all limits weigh the same.
+
+## Rules that must always hold
+1. The order holds each of my items exactly once.
+2. The listed violations are exactly the ones that I'd find by recounting, including windows that reach into the previous tail.
+3. If no violation is listed, no stretch of the line that ends in my batch is too crowded.
+4. If one trait is too common to fit, I'm told so before any search.
+5. I'm never told that a trait is too common when some order would fit.
+6. The same input gives the same order.
+
+## Other rules
+- A trait that's listed twice on an item counts once.
+- Trait names are compared exactly, so "Loud" and "loud" differ.
