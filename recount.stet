@@ -1,0 +1,116 @@
+// Finds the windows that are over their limits. It shares no code with the search, so a mistake
+// there can't reach the report.
+
+import ./limits { Limit, Traits }
+
+// The places `start..end` hold `count` items with the limit's trait, which is too many. The batch's
+// first place is 0, and the tail's last is -1.
+pub data Violation { limit: Limit, start: Int, end: Int, count: Int }
+
+Violation is Shown {
+  fn text(self) -> Text {
+    "{@limit.name}: {@count} in places {@start} to {@end - 1}, over the limit of {@limit.at_most}"
+  }
+}
+
+// Lists the violations in a line that begins with `tail_size` items of the previous sequence.
+pub fn violations(line: [Traits], tail_size: Size, limits: [Limit]) -> List<Violation> {
+  require tail_size <= line.size
+  claim result == recounted(line, tail_size, limits)
+  claim result.is_empty() == every limit in limits { keeps_limit(line, tail_size, limit) }
+
+  var found = List<Violation>()
+  for at, limit in limits {
+    invariant found == recounted(line, tail_size, limits[..at])
+    invariant found.is_empty() == every done in limits[..at] { keeps_limit(line, tail_size, done) }
+
+    found.append(violations_of(line, tail_size, limit))
+  }
+
+  found
+}
+
+fn violations_of(line: [Traits], tail_size: Size, limit: Limit) -> List<Violation> {
+  require tail_size <= line.size
+  claim result == recounted_up_to(line, tail_size, limit, line.size)
+  claim result.is_empty() == keeps_limit(line, tail_size, limit)
+
+  width = min(limit.in_any, line.size)
+  var found = List<Violation>(), count = 0
+  for at, item in line {
+    invariant count == count_with_trait(line, limit.name, max(at - width, 0), at)
+    invariant found == recounted_up_to(line, tail_size, limit, at)
+    invariant found.is_empty() == every end in max(width, tail_size + 1)..at + 1 {
+      count_with_trait(line, limit.name, end - width, end) <= limit.at_most
+    }
+
+    if item.has(limit.name) { count += 1 }
+    if at >= width and line[at - width].has(limit.name) { count -= 1 }
+    end = at + 1
+    if end >= width and end > tail_size and count > limit.at_most {
+      found.push(Violation { limit, start: end - width - tail_size, end: end - tail_size, count })
+    }
+  }
+
+  prove if found.is_empty() { keeps_limit(line, tail_size, limit) } by {
+    prove every end in tail_size + 1..line.size + 1 {
+      every start in max(end - limit.in_any, 0)..end {
+        count_with_trait(line, limit.name, start, end) <= limit.at_most
+      }
+    } by {
+      window_end = max(end, width)
+      part_holds_no_more(line, limit.name, window_end - width, window_end)
+    }
+  }
+
+  found
+}
+
+// What recounting means. These count each window from scratch, and are never compiled.
+
+pub spec fn recounted(line: [Traits], tail_size: Size, limits: [Limit]) -> [Violation] {
+  limits.flat_map(limit => recounted_up_to(line, tail_size, limit, line.size))
+}
+
+// The violations of one limit among the windows that end at or before `end`. A window has to reach
+// the batch, and a line that's shorter than a window is one window.
+pub spec fn recounted_up_to(
+  line: [Traits],
+  tail_size: Size,
+  limit: Limit,
+  end: Int,
+) -> [Violation] {
+  decreases max(end, 0)
+
+  start = end - min(limit.in_any, line.size)
+  if start < 0 or end <= tail_size or end > line.size { return [] }
+  earlier = recounted_up_to(line, tail_size, limit, end - 1)
+  count = count_with_trait(line, limit.name, start, end)
+  if count <= limit.at_most { return earlier }
+  earlier + [Violation { limit, start: start - tail_size, end: end - tail_size, count }]
+}
+
+pub spec fn count_with_trait(line: [Traits], name: Text, start: Int, end: Int) -> Int {
+  require 0 <= start <= end <= line.size
+
+  line[start..end].count(item => item.has(name))
+}
+
+// What the user wants, said without windows: no stretch that ends in the batch, and is short enough
+// for the limit to apply, is too crowded.
+pub spec fn keeps_limit(line: [Traits], tail_size: Size, limit: Limit) -> Bool {
+  every end in tail_size + 1..line.size + 1 {
+    every start in max(end - limit.in_any, 0)..end {
+      count_with_trait(line, limit.name, start, end) <= limit.at_most
+    }
+  }
+}
+
+proof fn part_holds_no_more(line: [Traits], name: Text, start: Int, end: Int) {
+  require 0 <= start <= end <= line.size
+  claim every to in start..end + 1 {
+    every from in start..to {
+      count_with_trait(line, name, from, to) <= count_with_trait(line, name, start, end)
+    }
+  }
+}
