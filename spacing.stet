@@ -6,6 +6,8 @@ pub module
 import ./limits as words
 import ./recount
 import ./room
+import ./search/greedy
+import ./search/groups
 
 pub type WindowSize = words.WindowSize
 
@@ -23,12 +25,50 @@ pub type Violation = recount.Violation
 // the tail leave `room` for fewer.
 pub type Shortage = room.Shortage
 
+// `order` has the position in `items` of the item that goes first, then of the second, and so on.
+// `violations` has the windows that are still over their limits, by limit and then by place.
+pub data Plan { order: List<Size>, violations: List<Violation> }
+
+// No order fits, because each of these traits is too common.
+pub data TooCommon { shortages: List<Shortage> }
+
+TooCommon is Shown {
+  fn text(self) -> Text {
+    "too common to fit: {@shortages.map(shortage => "{shortage}").join("; ")}"
+  }
+}
+
 // An item has a trait that no limit names. If that were allowed, a misspelled trait would be
 // neither spaced out nor reported.
 pub data NoLimit { name: Text }
 
 NoLimit is Shown {
   fn text(self) -> Text { "the trait \"{@name}\" has no limit" }
+}
+
+// Orders the items to follow `tail`, which is the end of the previous sequence, oldest first. If a
+// trait is too common to fit, it fails before it searches.
+pub fn arrange(items: [Traits], limits: [Limit], tail: [Traits] = []) -> Plan
+    fails NoLimit | TooCommon {
+  claim if succeeds { is_honest(result, items, limits, tail) }
+  claim (fails NoLimit(_)) == not have_limits(tail + items, limits)
+  claim if fails TooCommon(_) { nothing_fits(items, limits, tail) }
+  claim if fails TooCommon(_) { arrange_anyway never called }
+
+  found = shortages(items, limits, tail)
+  if not found.is_empty() { fail TooCommon { shortages: found } }
+  arrange_anyway(items, limits, tail)
+}
+
+// Like `arrange`, but returns the best order that it finds even if a trait is too common.
+pub fn arrange_anyway(items: [Traits], limits: [Limit], tail: [Traits] = []) -> Plan fails NoLimit {
+  claim if succeeds { is_honest(result, items, limits, tail) }
+  claim fails == not have_limits(tail + items, limits)
+
+  check_traits(items, limits, tail)
+  order = search(items, limits, tail)
+  batch = order.map(item => items[item])
+  Plan { order, violations: recount.violations(tail + batch, tail.size, limits) }
 }
 
 // Lists the windows that are over their limits when the items follow the tail just as they're
@@ -63,6 +103,16 @@ pub fn shortages(items: [Traits], limits: [Limit], tail: [Traits] = []) -> List<
   found
 }
 
+fn search(items: [Traits], limits: [Limit], tail: [Traits]) -> List<Size> {
+  claim groups.is_each_once(result, items.size)
+
+  // A limit that no window can break would only split groups.
+  binding = limits.filter(limit => limit.at_most < limit.in_any)
+  grouped = groups.group(items, binding)
+  sequence = greedy.first_sequence(grouped, binding, tail)
+  groups.order_of(sequence, grouped, items.size)
+}
+
 fn check_traits(items: [Traits], limits: [Limit], tail: [Traits]) {
   claim fails == not have_limits(tail + items, limits)
 
@@ -70,6 +120,17 @@ fn check_traits(items: [Traits], limits: [Limit], tail: [Traits]) {
   for item in tail + items {
     if item.first_where(name => not names.has(name)) is some(name) { fail NoLimit { name } }
   }
+}
+
+// The claims above are written in these terms, which are never compiled.
+
+// The plan has each item once, lists just what a recount of its order finds, and lists nothing
+// exactly when the order fits.
+pub spec fn is_honest(plan: Plan, items: [Traits], limits: [Limit], tail: [Traits]) -> Bool {
+  if not groups.is_each_once(plan.order, items.size) { return false }
+  batch = plan.order.map(item => items[item])
+  plan.violations == recount.recounted(tail + batch, tail.size, limits)
+    and plan.violations.is_empty() == fits(batch, limits, tail)
 }
 
 pub spec fn have_limits(items: [Traits], limits: [Limit]) -> Bool {

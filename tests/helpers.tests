@@ -1,6 +1,6 @@
 // Short ways to write inputs, and a plain model that calls nothing in the package.
 
-import spacing { Limit, Traits, Violation }
+import spacing { Limit, Plan, Traits, Violation }
 
 // "ab - b" is an item with the traits a and b, one with none, and one with b.
 pub fn batch(text: Str) -> List<Traits> {
@@ -54,4 +54,10 @@ pub fn plain_violations(items: [Traits], limits: [Limit], tail: [Traits]) -> Lis
   }
 
   found
+}
+
+// Checks the two things that every plan promises.
+pub fn expect_honest(plan: Plan, items: [Traits], limits: [Limit], tail: [Traits]) {
+  expect plan.order.sorted() == List<Size>.filled_by(items.size, item => item)
+  expect plan.violations == plain_violations(plan.order.map(item => items[item]), limits, tail)
 }
