@@ -8,6 +8,7 @@ import ./recount
 import ./room
 import ./search/greedy
 import ./search/groups
+import ./search/repair
 
 pub type WindowSize = words.WindowSize
 
@@ -24,6 +25,19 @@ pub type Violation = recount.Violation
 // The trait called `name` is too common: `count` of the batch's items have it, and its limits and
 // the tail leave `room` for fewer.
 pub type Shortage = room.Shortage
+
+// The same input and options always give the same plan.
+pub data Options {
+  // Another seed may find another order.
+  seed: Int = 0,
+
+  // How long to keep repairing a batch that doesn't fit yet. A step is about the work of looking at
+  // one window. The default grows with the batch, up to a few seconds' worth.
+  max_steps: Size? = none,
+}
+
+const default_steps_per_item = 1_000_000
+const most_default_steps = 1_000_000_000
 
 // `order` has the position in `items` of the item that goes first, then of the second, and so on.
 // `violations` has the windows that are still over their limits, by limit and then by place.
@@ -48,8 +62,12 @@ NoLimit is Shown {
 
 // Orders the items to follow `tail`, which is the end of the previous sequence, oldest first. If a
 // trait is too common to fit, it fails before it searches.
-pub fn arrange(items: [Traits], limits: [Limit], tail: [Traits] = []) -> Plan
-    fails NoLimit | TooCommon {
+pub fn arrange(
+  items: [Traits],
+  limits: [Limit],
+  tail: [Traits] = [],
+  options: Options = Options {},
+) -> Plan fails NoLimit | TooCommon {
   claim if succeeds { is_honest(result, items, limits, tail) }
   claim (fails NoLimit(_)) == not have_limits(tail + items, limits)
   claim if fails TooCommon(_) { nothing_fits(items, limits, tail) }
@@ -57,16 +75,21 @@ pub fn arrange(items: [Traits], limits: [Limit], tail: [Traits] = []) -> Plan
 
   found = shortages(items, limits, tail)
   if not found.is_empty() { fail TooCommon { shortages: found } }
-  arrange_anyway(items, limits, tail)
+  arrange_anyway(items, limits, tail, options)
 }
 
 // Like `arrange`, but returns the best order that it finds even if a trait is too common.
-pub fn arrange_anyway(items: [Traits], limits: [Limit], tail: [Traits] = []) -> Plan fails NoLimit {
+pub fn arrange_anyway(
+  items: [Traits],
+  limits: [Limit],
+  tail: [Traits] = [],
+  options: Options = Options {},
+) -> Plan fails NoLimit {
   claim if succeeds { is_honest(result, items, limits, tail) }
   claim fails == not have_limits(tail + items, limits)
 
   check_traits(items, limits, tail)
-  order = search(items, limits, tail)
+  order = search(items, limits, tail, options)
   batch = order.map(item => items[item])
   Plan { order, violations: recount.violations(tail + batch, tail.size, limits) }
 }
@@ -103,13 +126,15 @@ pub fn shortages(items: [Traits], limits: [Limit], tail: [Traits] = []) -> List<
   found
 }
 
-fn search(items: [Traits], limits: [Limit], tail: [Traits]) -> List<Size> {
+fn search(items: [Traits], limits: [Limit], tail: [Traits], options: Options) -> List<Size> {
   claim groups.is_each_once(result, items.size)
 
   // A limit that no window can break would only split groups.
   binding = limits.filter(limit => limit.at_most < limit.in_any)
   grouped = groups.group(items, binding)
-  sequence = greedy.first_sequence(grouped, binding, tail)
+  first = greedy.first_sequence(grouped, binding, tail)
+  max_steps = options.max_steps else min(items.size * default_steps_per_item, most_default_steps)
+  sequence = repair.repair(first, grouped, binding, tail, options.seed, max_steps)
   groups.order_of(sequence, grouped, items.size)
 }
 

@@ -1,5 +1,6 @@
 // Keeps one limit's window counts during the search, and says what a move would do to them.
 
+import random
 import ../limits { Limit, Traits }
 
 // A swap exchanges the items at two places of the batch. A reversal turns around all the items from
@@ -49,6 +50,16 @@ pub fn Tally.window_count(self) -> Size { @running.size - @width }
 
 pub fn Tally.is_crowded(self, start: Size) -> Bool { @count(start) > @at_most }
 
+// Picks the place of one of the batch's items that crowd a window. There always is one, since the
+// tail alone is never over.
+pub fn Tally.pick_culprit(self, start: Size, edit rng: random.Rng) -> Size {
+  require @is_crowded(start)
+
+  (from, to) = (max(start, @lead), start + @width)
+  rank = @running[from] + rng.below(@count_between(from, to))
+  from + @running[from + 1..to + 1].partition_point(count => count <= rank) - @lead
+}
+
 // Whether a move shifts any item with the trait. If it doesn't, it can be left unapplied.
 pub fn Tally.is_touched_by(self, move: Move) -> Bool {
   (from, to) = @span(move)
@@ -66,6 +77,15 @@ pub fn Tally.edges(self, move: Move) -> (Starts, Starts) {
     Starts { from: max(from - @width + 1, 0), to: min(from + 1, to - @width) },
     Starts { from: max(from + 1, to - @width), to: min(to, @window_count()) },
   )
+}
+
+// The windows between a move's two places that trade counts.
+pub fn Tally.mirrored(self, move: Move) -> Starts {
+  (from, to) = @span(move)
+  match move.kind {
+    :swap => Starts { from, to: from }
+    :reversal => Starts { from: from + 1, to: to - @width }
+  }
 }
 
 // The windows that start in `from..to`, which may be none.

@@ -1,4 +1,4 @@
-import spacing { NoLimit, Plan, Shortage, TooCommon, arrange, arrange_anyway, shortages }
+import spacing { NoLimit, Options, Plan, Shortage, TooCommon, arrange, arrange_anyway, shortages }
 import ./helpers { Flags, Ratios, batch, expect_honest, items_of, limit, limits_of }
 
 test "demanding items are spaced out, and identical ones keep their order" {
@@ -52,12 +52,14 @@ test "every plan is honest and repeatable" (
   flags: List<Flags>,
   ratios: Ratios,
   tail_flags: List<Flags>,
+  seed: Int,
 ) {
   (items, limits, tail) = (items_of(flags), limits_of(ratios), items_of(tail_flags))
-  plan = arrange_anyway(items, limits, tail)
+  options = Options { seed, max_steps: 20_000 }
+  plan = arrange_anyway(items, limits, tail, options)
   expect_honest(plan, items, limits, tail)
   if shortages(items, limits, tail).is_empty() {
-    expect arrange(items, limits, tail) == plan
+    expect arrange(items, limits, tail, options) == plan
   } else {
     expect arrange(items, limits, tail) fails TooCommon { .. }
   }

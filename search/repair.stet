@@ -1,0 +1,159 @@
+// Repairs crowded windows by swaps and reversals. It makes each move that leaves the penalty no
+// higher, since most of the way to a better sequence is over level ground.
+
+import random
+import ../limits { Limit, Traits }
+import ./groups { Group }
+import ./tally { Move, MoveKind, Penalty, Starts, Tally }
+
+const swap_share = 0.4
+
+// Choosing a move takes about as long as looking at this many windows.
+const steps_per_pick = 20
+
+// Shifting counts is vectorized, so this many take as long as one window.
+const counts_per_step = 8
+
+type Window { limit: Size, start: Size }
+
+// `suspects` has every crowded window, and maybe some that have since been mended. `touched` has
+// the limits that the current move affects.
+type Search {
+  groups: [Group],
+  touched: List<Size> = [],
+  sequence: List<Size>,
+  tallies: List<Tally>,
+  suspects: Set<Window> = Set(),
+  penalty: Penalty,
+  rng: random.Rng,
+  steps: Int = 0,
+}
+
+// Returns the best sequence that it finds. It stops when nothing is crowded, or after `max_steps`.
+pub fn repair(
+  take sequence: List<Size>,
+  groups: [Group],
+  limits: [Limit],
+  tail: [Traits],
+  seed: Int,
+  max_steps: Size,
+) -> List<Size> {
+  if groups.size < 2 { return sequence }
+
+  var search = Search.new(sequence, groups, limits, tail, seed)
+  while search.penalty > 0 and search.steps < max_steps { search.try_move() }
+  search.sequence
+}
+
+fn Search.new(
+  take sequence: List<Size>,
+  groups: [Group],
+  limits: [Limit],
+  tail: [Traits],
+  seed: Int,
+) -> Search {
+  var places_with = List.filled(limits.size, List<Size>())
+  for place, group in sequence {
+    for limit in groups[group].limits { places_with[limit].push(place) }
+  }
+
+  tallies = List.filled_by(limits.size, limit => {
+    var has_trait = List.filled(sequence.size, false)
+    for place in places_with[limit] { has_trait[place] = true }
+    Tally.new(limits[limit], tail, has_trait)
+  })
+
+  penalty = tallies.sum(tally => tally.penalty)
+  var search = Search { groups, sequence, tallies, penalty, rng: random.new(seed) }
+  for limit in 0..limits.size {
+    search.note_crowded(limit, Starts { from: 0, to: search.tallies[limit].window_count() })
+  }
+
+  search
+}
+
+fn Search.try_move(edit self) {
+  move = @pick_move()
+  @find_touched(move)
+  if @is_no_worse(move) { @apply(move) }
+}
+
+// Half of the moves start at an item that crowds a window. The rest stir the line elsewhere, which
+// opens gaps for those items.
+fn Search.pick_move(edit self) -> Move {
+  @steps += steps_per_pick
+  place = if @rng.chance(0.5) { @pick_culprit() } else { @rng.below(@sequence.size) }
+  other = @pick_partner(place)
+  kind: MoveKind = if @rng.chance(swap_share) { :swap } else { :reversal }
+  Move { kind, first: min(place, other), last: max(place, other) }
+}
+
+// Picks another place, either anywhere or 2 to 128 places away at most.
+fn Search.pick_partner(edit self, place: Size) -> Size {
+  reach = if @rng.chance(0.5) { @sequence.size } else { 2 << @rng.below(7) }
+  (low, high) = (max(place - reach, 0), min(place + reach, @sequence.size - 1))
+  drawn = low + @rng.below(high - low)
+  if drawn < place { drawn } else { drawn + 1 }
+}
+
+fn Search.pick_culprit(edit self) -> Size {
+  loop {
+    window = @suspects.key_at(@rng.below(@suspects.size))
+    tally = @tallies[window.limit]
+    if tally.is_crowded(window.start) { return tally.pick_culprit(window.start, edit @rng) }
+    @suspects.swap_remove(window)
+  }
+}
+
+// Sets `touched` to the limits whose items the move shifts.
+fn Search.find_touched(edit self, move: Move) {
+  @touched.clear()
+  match move.kind {
+    :swap => {
+      @touched.extend(@groups[@sequence[move.first]].limits)
+      @touched.extend(@groups[@sequence[move.last]].limits)
+    }
+    :reversal => for limit in 0..@tallies.size { @touched.push(limit) }
+  }
+
+  @steps += @touched.size
+  @touched.retain(limit => @tallies[limit].is_touched_by(move))
+}
+
+fn Search.is_no_worse(edit self, move: Move) -> Bool {
+  // `unseen` is the most that the limits not yet looked at could win back.
+  var change: Penalty = 0, unseen = @touched.sum(limit => @tallies[limit].penalty)
+  for limit in @touched {
+    tally = @tallies[limit]
+    @steps += 2 * min(tally.width, move.last - move.first)
+    change += tally.change(move)
+    unseen -= tally.penalty
+    if change > unseen { return false }
+  }
+
+  true
+}
+
+fn Search.apply(edit self, move: Move) {
+  distance = move.last - move.first
+  for at in 0..@touched.size {
+    limit = @touched[at]
+    edit tally = @tallies[limit]
+    @steps += distance / counts_per_step
+    @penalty -= tally.penalty
+    tally.apply(move)
+    @penalty += tally.penalty
+    if tally.penalty == 0 { continue }
+    (left, right) = tally.edges(move)
+    for starts in [left, tally.mirrored(move), right] { @note_crowded(limit, starts) }
+  }
+
+  move.apply_to(edit @sequence)
+}
+
+fn Search.note_crowded(edit self, limit: Size, starts: Starts) {
+  for start in starts.from..starts.to {
+    @steps += 1
+    if @tallies[limit].is_crowded(start) { @suspects.add(Window { limit, start }) }
+  }
+}

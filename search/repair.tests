@@ -1,0 +1,33 @@
+import ./groups { group }
+
+type Model = Int where 0 <= it < 4
+
+const models: List<Traits> = [[], ["a"], ["b"], ["a", "b"]]
+
+const rules = [
+  Limit { name: "a", at_most: 1, in_any: 2 },
+  Limit { name: "b", at_most: 2, in_any: 5 },
+]
+
+test "the search's bookkeeping matches a fresh start after each move" (
+  picks: List<Model>,
+  tail_picks: List<Model>,
+  seed: Int,
+) {
+  items = (picks + [0, 3]).map(model => models[model])
+  tail = tail_picks.map(model => models[model])
+  grouped = group(items, rules)
+  var bunched = List<Size>()
+  for at, found in grouped { bunched.grow_by(found.members.size, at) }
+
+  var search = Search.new(bunched, grouped, rules, tail, seed)
+  for _ in 0..30 {
+    if search.penalty == 0 { break }
+    before = search.penalty
+    search.try_move()
+    fresh = Search.new(search.sequence, grouped, rules, tail, seed)
+    expect search.tallies == fresh.tallies and search.penalty == fresh.penalty
+    expect search.suspects.has_all(fresh.suspects)
+    expect search.penalty <= before
+  }
+}
