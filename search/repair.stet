@@ -1,5 +1,6 @@
 // Repairs crowded windows by swaps and reversals. It makes each move that leaves the penalty no
-// higher, since most of the way to a better sequence is over level ground.
+// higher, since most of the way to a better sequence is over level ground. When that stops
+// helping, it shakes the sequence with a few moves that may make it worse.
 
 import random
 import ../limits { Limit, Traits }
@@ -7,6 +8,10 @@ import ./groups { Group }
 import ./tally { Move, MoveKind, Penalty, Starts, Tally }
 
 const swap_share = 0.4
+
+// The search is stuck once it has gone this many moves, for each pair of places, without a gain.
+const patience = 16
+const moves_per_shake = 3
 
 // Choosing a move takes about as long as looking at this many windows.
 const steps_per_pick = 20
@@ -41,8 +46,13 @@ pub fn repair(
   if groups.size < 2 { return sequence }
 
   var search = Search.new(sequence, groups, limits, tail, seed)
-  while search.penalty > 0 and search.steps < max_steps { search.try_move() }
-  search.sequence
+  var best = search.sequence, best_penalty = search.penalty
+  loop {
+    search.descend(max_steps)
+    if search.penalty < best_penalty { (best, best_penalty) = (search.sequence, search.penalty) }
+    if best_penalty == 0 or search.steps >= max_steps { return best }
+    search.shake()
+  }
 }
 
 fn Search.new(
@@ -70,6 +80,26 @@ fn Search.new(
   }
 
   search
+}
+
+// Tries moves until nothing is crowded, it's stuck or it has used `max_steps`.
+fn Search.descend(edit self, max_steps: Size) {
+  var since_gain = 0
+  while @penalty > 0 and @steps < max_steps {
+    before = @penalty
+    @try_move()
+    since_gain = if @penalty < before { 0 } else { since_gain + 1 }
+    if since_gain >= i128(@sequence.size) * @sequence.size * patience { return }
+  }
+}
+
+fn Search.shake(edit self) {
+  for _ in 0..moves_per_shake {
+    if @penalty == 0 { return }
+    move = @pick_move()
+    @find_touched(move)
+    @apply(move)
+  }
 }
 
 fn Search.try_move(edit self) {

@@ -21,13 +21,14 @@ test "the search's bookkeeping matches a fresh start after each move" (
   for at, found in grouped { bunched.grow_by(found.members.size, at) }
 
   var search = Search.new(bunched, grouped, rules, tail, seed)
-  for _ in 0..30 {
+  for round in 1..=30 {
     if search.penalty == 0 { break }
     before = search.penalty
-    search.try_move()
+    is_shake = round % 10 == 0
+    if is_shake { search.shake() } else { search.try_move() }
     fresh = Search.new(search.sequence, grouped, rules, tail, seed)
     expect search.tallies == fresh.tallies and search.penalty == fresh.penalty
     expect search.suspects.has_all(fresh.suspects)
-    expect search.penalty <= before
+    if not is_shake { expect search.penalty <= before }
   }
 }
