@@ -10,6 +10,7 @@ import ./search/greedy
 import ./search/groups
 import ./search/repair
 
+// A window holds at least one item. `WindowSize.of(n)` checks a number from outside.
 pub type WindowSize = words.WindowSize
 
 // The names of an item's traits, such as ["sunroof", "tow bar"].

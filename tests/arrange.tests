@@ -48,7 +48,7 @@ test "limits can be as large as a size can be" {
   expect plan.violations.map(window => (window.start, window.end, window.count)) == [(-1, 3, 3)]
 }
 
-test "every plan is honest and repeatable" (
+test "every plan is honest, stable and repeatable" (
   flags: List<Flags>,
   ratios: Ratios,
   tail_flags: List<Flags>,
@@ -58,6 +58,10 @@ test "every plan is honest and repeatable" (
   options = Options { seed, max_steps: 20_000 }
   plan = arrange_anyway(items, limits, tail, options)
   expect_honest(plan, items, limits, tail)
+  for place, item in plan.order {
+    expect plan.order[..place].all(earlier => items[earlier] != items[item] or earlier < item)
+  }
+
   if shortages(items, limits, tail).is_empty() {
     expect arrange(items, limits, tail, options) == plan
   } else {
