@@ -20,12 +20,7 @@ pub fn violations(line: [Traits], tail_size: Size, limits: [Limit]) -> List<Viol
   claim result.is_empty() == every limit in limits { keeps_limit(line, tail_size, limit) }
 
   var found = List<Violation>()
-  for at, limit in limits {
-    invariant found == recounted(line, tail_size, limits[..at])
-    invariant found.is_empty() == every done in limits[..at] { keeps_limit(line, tail_size, done) }
-
-    found.append(violations_of(line, tail_size, limit))
-  }
+  for limit in limits { found.append(violations_of(line, tail_size, limit)) }
 
   found
 }

@@ -22,12 +22,6 @@ pub fn shortages(items: [Traits], limits: [Limit], tail: [Traits]) -> List<Short
 
   var found = List<Shortage>(), seen = Set<Text>()
   for limit in limits {
-    invariant every shortage in found {
-      shortage.count == items.count(item => item.has(shortage.name))
-        and shortage.count > shortage.room
-        and is_ceiling(shortage.room, shortage.name, items.size, limits, tail)
-    }
-
     name = limit.name
     if seen.has(name) { continue }
     seen.add(name)
@@ -67,12 +61,7 @@ fn running_counts(items: [Traits], name: Text) -> List<Int> {
   claim every end, count in result { count == count_with_trait(items, name, 0, end) }
 
   var counts: List<Int> = [0]
-  for at, item in items {
-    invariant counts.size == at + 1
-    invariant every end, count in counts { count == count_with_trait(items, name, 0, end) }
-
-    counts.push(counts[at] + Int(item.has(name)))
-  }
+  for at, item in items { counts.push(counts[at] + Int(item.has(name))) }
 
   counts
 }

@@ -189,6 +189,7 @@ proof fn shortage_spoils(
   require room.is_ceiling(shortage.room, shortage.name, items.size, limits, tail)
   claim if is_permutation(batch, items) { not fits(batch, limits, tail) }
 
+  // An order that fit would be under the ceiling, yet it has the trait as often as the items do.
   if is_permutation(batch, items) and fits(batch, limits, tail) {
     prove room.is_good_batch(batch, shortage.name, items.size, limits, tail)
     permutation_sum(batch, items, item => Int(item.has(shortage.name)))
