@@ -71,6 +71,7 @@ pub fn arrange(
 ) -> Plan fails NoLimit | TooCommon {
   claim if succeeds { is_honest(result, items, limits, tail) }
   claim (fails NoLimit(_)) == not have_limits(tail + items, limits)
+  claim if fails NoLimit(refusal) { lacks_limit(refusal.name, tail + items, limits) }
   claim if fails TooCommon(_) { nothing_fits(items, limits, tail) }
   claim if fails TooCommon(_) { arrange_anyway never called }
 
@@ -88,6 +89,7 @@ pub fn arrange_anyway(
 ) -> Plan fails NoLimit {
   claim if succeeds { is_honest(result, items, limits, tail) }
   claim fails == not have_limits(tail + items, limits)
+  claim if fails NoLimit(refusal) { lacks_limit(refusal.name, tail + items, limits) }
 
   check_traits(items, limits, tail)
   order = search(items, limits, tail, options)
@@ -100,6 +102,7 @@ pub fn arrange_anyway(
 pub fn violations(items: [Traits], limits: [Limit], tail: [Traits] = []) -> List<Violation>
     fails NoLimit {
   claim fails == not have_limits(tail + items, limits)
+  claim if fails NoLimit(refusal) { lacks_limit(refusal.name, tail + items, limits) }
   claim if succeeds { result == recount.recounted(tail + items, tail.size, limits) }
   claim if succeeds { result.is_empty() == fits(items, limits, tail) }
 
@@ -112,6 +115,7 @@ pub fn violations(items: [Traits], limits: [Limit], tail: [Traits] = []) -> List
 pub fn shortages(items: [Traits], limits: [Limit], tail: [Traits] = []) -> List<Shortage>
     fails NoLimit {
   claim fails == not have_limits(tail + items, limits)
+  claim if fails NoLimit(refusal) { lacks_limit(refusal.name, tail + items, limits) }
   claim if succeeds and not result.is_empty() { nothing_fits(items, limits, tail) }
 
   check_traits(items, limits, tail)
@@ -141,6 +145,7 @@ fn search(items: [Traits], limits: [Limit], tail: [Traits], options: Options) ->
 
 fn check_traits(items: [Traits], limits: [Limit], tail: [Traits]) {
   claim fails == not have_limits(tail + items, limits)
+  claim if fails NoLimit(refusal) { lacks_limit(refusal.name, tail + items, limits) }
 
   names = Set.of(limits.map(limit => limit.name))
   for item in tail + items {
@@ -165,6 +170,11 @@ pub spec fn have_limits(items: [Traits], limits: [Limit]) -> Bool {
       any limit in limits { limit.name == name }
     }
   }
+}
+
+// One of the items has this trait, and no limit names it.
+pub spec fn lacks_limit(name: Text, items: [Traits], limits: [Limit]) -> Bool {
+  (any item in items { item.has(name) }) and every limit in limits { limit.name != name }
 }
 
 // No stretch of the line that ends in this batch is too crowded.
