@@ -1,7 +1,9 @@
 // Works out, with no search, which traits are too common to fit.
 
+part proofs/room
+
 import ./limits { Limit, Traits }
-import ./recount { count_with_trait, keeps_limit }
+import ./recount { count_with_trait }
 
 // `count` of the batch's items have the trait, and its limits leave `room` for fewer than that.
 pub data Shortage { name: Text, count: Int, room: Int }
@@ -43,16 +45,14 @@ fn room_for(name: Text, size: Size, limits: [Limit], tail: [Traits]) -> Int {
   // most[end] is how many of the line's first `end` places have the trait.
   var most = running_counts(tail, name)
   for end in tail.size + 1..tail.size + size + 1 {
-    invariant most.size == end and most[tail.size] == count_with_trait(tail, name, 0, tail.size)
-    invariant every batch: [Traits] {
-      if is_good_batch(batch, name, size, limits, tail) { stays_under(tail + batch, name, most) }
-    }
+    invariant most.size == end and is_earliest(most, name, limits, tail)
 
     is_full =
       own_limits.any(limit => most[end - 1] - most[max(end - limit.in_any, 0)] >= limit.at_most)
     most.push(most[end - 1] + Int(not is_full))
   }
 
+  proof earliest_is_ceiling(most, name, size, limits, tail)
   most[tail.size + size] - most[tail.size]
 }
 
@@ -66,29 +66,41 @@ fn running_counts(items: [Traits], name: Text) -> List<Int> {
   counts
 }
 
-// No `size` items that follow the tail, and keep the trait's limits, have it more than `room`
-// times.
-pub spec fn is_ceiling(room: Int, name: Text, size: Int, limits: [Limit], tail: [Traits]) -> Bool {
+// What "too common" means. These are never compiled.
+
+// In every order, one of the batch's own items with the trait is in a crowded stretch.
+pub spec fn is_too_common(name: Text, items: [Traits], limits: [Limit], tail: [Traits]) -> Bool {
   every batch: [Traits] {
-    if is_good_batch(batch, name, size, limits, tail) {
-      batch.count(item => item.has(name)) <= room
+    if is_permutation(batch, items) { not is_spaced(name, batch, limits, tail) }
+  }
+}
+
+// None of the batch's own items with the trait is in a stretch that's over one of the trait's
+// limits. A stretch that only the tail crowds isn't held against the batch.
+pub spec fn is_spaced(name: Text, batch: [Traits], limits: [Limit], tail: [Traits]) -> Bool {
+  every limit in limits {
+    every at, item in batch {
+      if limit.name == name and item.has(name) { is_clear(tail + batch, tail.size + at, limit) }
     }
   }
 }
 
-pub spec fn is_good_batch(
-  batch: [Traits],
-  name: Text,
-  size: Int,
-  limits: [Limit],
-  tail: [Traits],
-) -> Bool {
-  batch.size == size and every limit in limits {
-    if limit.name == name { keeps_limit(tail + batch, tail.size, limit) }
+// No stretch that holds this place, and is short enough for the limit to apply, is too crowded.
+pub spec fn is_clear(line: [Traits], place: Int, limit: Limit) -> Bool {
+  require 0 <= place < line.size
+
+  every end in place + 1..line.size + 1 {
+    every start in max(end - limit.in_any, 0)..place + 1 {
+      count_with_trait(line, limit.name, start, end) <= limit.at_most
+    }
   }
 }
 
-spec fn stays_under(line: [Traits], name: Text, most: [Int]) -> Bool {
-  most.size <= line.size + 1
-    and every end, count in most { count_with_trait(line, name, 0, end) <= count }
+// Any `size` items that have the trait more than `room` times have it too often.
+pub spec fn is_ceiling(room: Int, name: Text, size: Int, limits: [Limit], tail: [Traits]) -> Bool {
+  every items: [Traits] {
+    if items.size == size and items.count(item => item.has(name)) > room {
+      is_too_common(name, items, limits, tail)
+    }
+  }
 }

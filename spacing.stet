@@ -72,6 +72,12 @@ pub fn arrange(
   claim if succeeds { is_honest(result, items, limits, tail) }
   claim (fails NoLimit(_)) == not have_limits(tail + items, limits)
   claim if fails NoLimit(refusal) { lacks_limit(refusal.name, tail + items, limits) }
+  claim if fails TooCommon(refusal) {
+    not refusal.shortages.is_empty() and every shortage in refusal.shortages {
+      room.is_too_common(shortage.name, items, limits, tail)
+    }
+  }
+
   claim if fails TooCommon(_) { nothing_fits(items, limits, tail) }
   claim if fails TooCommon(_) { arrange_anyway never called }
 
@@ -116,16 +122,16 @@ pub fn shortages(items: [Traits], limits: [Limit], tail: [Traits] = []) -> List<
     fails NoLimit {
   claim fails == not have_limits(tail + items, limits)
   claim if fails NoLimit(refusal) { lacks_limit(refusal.name, tail + items, limits) }
+  claim if succeeds {
+    every shortage in result { room.is_too_common(shortage.name, items, limits, tail) }
+  }
+
   claim if succeeds and not result.is_empty() { nothing_fits(items, limits, tail) }
 
   check_traits(items, limits, tail)
   found = room.shortages(items, limits, tail)
   if found.first() is some(shortage) {
-    prove every batch: [Traits] {
-      if is_permutation(batch, items) { not fits(batch, limits, tail) }
-    } by {
-      shortage_spoils(shortage, batch, items, limits, tail)
-    }
+    proof too_common_spoils(shortage.name, items, limits, tail)
   }
 
   found
@@ -188,20 +194,11 @@ pub spec fn nothing_fits(items: [Traits], limits: [Limit], tail: [Traits]) -> Bo
   }
 }
 
-proof fn shortage_spoils(
-  shortage: Shortage,
-  batch: [Traits],
-  items: [Traits],
-  limits: [Limit],
-  tail: [Traits],
-) {
-  require items.count(item => item.has(shortage.name)) > shortage.room
-  require room.is_ceiling(shortage.room, shortage.name, items.size, limits, tail)
-  claim if is_permutation(batch, items) { not fits(batch, limits, tail) }
+proof fn too_common_spoils(name: Text, items: [Traits], limits: [Limit], tail: [Traits]) {
+  require room.is_too_common(name, items, limits, tail)
+  claim nothing_fits(items, limits, tail)
 
-  // An order that fit would be under the ceiling, yet it has the trait as often as the items do.
-  if is_permutation(batch, items) and fits(batch, limits, tail) {
-    prove room.is_good_batch(batch, shortage.name, items.size, limits, tail)
-    permutation_sum(batch, items, item => Int(item.has(shortage.name)))
+  prove every batch: [Traits] {
+    if fits(batch, limits, tail) { room.is_spaced(name, batch, limits, tail) }
   }
 }
