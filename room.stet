@@ -13,17 +13,19 @@ Shortage is Shown {
 }
 
 pub fn shortages(items: [Traits], limits: [Limit], tail: [Traits]) -> List<Shortage> {
-  claim every shortage in result {
-    shortage.count == items.count(item => item.has(shortage.name))
-  }
-
-  claim every shortage in result { shortage.count > shortage.room }
-  claim every shortage in result {
-    is_ceiling(shortage.room, shortage.name, items.size, limits, tail)
-  }
+  claim are_shortages(result, items, limits, tail)
 
   var found = List<Shortage>(), seen = Set<Text>()
-  for limit in limits {
+  for at, limit in limits {
+    invariant every name: Text {
+      seen.has(name) == limits[..at].any(other => other.name == name)
+    }
+
+    invariant every name: Text {
+      found.count(shortage => shortage.name == name)
+        == Int(seen.has(name) and is_too_common(name, items, limits, tail))
+    }
+
     name = limit.name
     if seen.has(name) { continue }
     seen.add(name)
@@ -32,13 +34,20 @@ pub fn shortages(items: [Traits], limits: [Limit], tail: [Traits]) -> List<Short
     if count > room { found.push(Shortage { name, count, room }) }
   }
 
+  // A trait with no limit is spaced in the order that the items already have.
+  prove every name: Text {
+    if not seen.has(name) { not is_too_common(name, items, limits, tail) }
+  } by {
+    prove is_spaced(name, items, limits, tail) and is_permutation(items, items)
+  }
+
   found
 }
 
 // How many items with a trait can go in `size` places, without any of them being in a crowded
 // window. Putting each as early as its limits allow leaves the most room for the rest.
 fn room_for(name: Text, size: Size, limits: [Limit], tail: [Traits]) -> Int {
-  claim is_ceiling(result, name, size, limits, tail)
+  claim is_room(result, name, size, limits, tail)
 
   own_limits = limits.filter(limit => limit.name == name)
 
@@ -52,7 +61,7 @@ fn room_for(name: Text, size: Size, limits: [Limit], tail: [Traits]) -> Int {
     most.push(most[end - 1] + Int(not is_full))
   }
 
-  proof earliest_is_ceiling(most, name, size, limits, tail)
+  proof earliest_is_room(most, name, size, limits, tail)
   most[tail.size + size] - most[tail.size]
 }
 
@@ -67,6 +76,23 @@ fn running_counts(items: [Traits], name: Text) -> List<Int> {
 }
 
 // What "too common" means. These are never compiled.
+
+// `found` has each trait that's too common, once, with its true count and room, and nothing else.
+pub spec fn are_shortages(
+  found: [Shortage],
+  items: [Traits],
+  limits: [Limit],
+  tail: [Traits],
+) -> Bool {
+  (every name: Text {
+    found.count(shortage => shortage.name == name) == Int(is_too_common(name, items, limits, tail))
+  })
+    and every shortage in found {
+      shortage.count == items.count(item => item.has(shortage.name))
+        and shortage.count > shortage.room
+        and is_room(shortage.room, shortage.name, items.size, limits, tail)
+    }
+}
 
 // In every order, one of the batch's own items with the trait is in a crowded stretch.
 pub spec fn is_too_common(name: Text, items: [Traits], limits: [Limit], tail: [Traits]) -> Bool {
@@ -96,11 +122,11 @@ pub spec fn is_clear(line: [Traits], place: Int, limit: Limit) -> Bool {
   }
 }
 
-// Any `size` items that have the trait more than `room` times have it too often.
-pub spec fn is_ceiling(room: Int, name: Text, size: Int, limits: [Limit], tail: [Traits]) -> Bool {
-  every items: [Traits] {
-    if items.size == size and items.count(item => item.has(name)) > room {
-      is_too_common(name, items, limits, tail)
+// Among any `size` items, the trait is too common exactly when more than `room` of them have it.
+pub spec fn is_room(room: Int, name: Text, size: Int, limits: [Limit], tail: [Traits]) -> Bool {
+  0 <= room <= size and every items: [Traits] {
+    if items.size == size {
+      is_too_common(name, items, limits, tail) == (items.count(item => item.has(name)) > room)
     }
   }
 }

@@ -72,14 +72,12 @@ pub fn arrange(
   claim if succeeds { is_honest(result, items, limits, tail) }
   claim (fails NoLimit(_)) == not have_limits(tail + items, limits)
   claim if fails NoLimit(refusal) { lacks_limit(refusal.name, tail + items, limits) }
-  claim if fails TooCommon(refusal) {
-    not refusal.shortages.is_empty() and every shortage in refusal.shortages {
-      room.is_too_common(shortage.name, items, limits, tail)
-    }
-  }
-
+  claim (fails TooCommon(_))
+    == (have_limits(tail + items, limits) and any_too_common(items, limits, tail))
+  claim if fails TooCommon(refusal) { room.are_shortages(refusal.shortages, items, limits, tail) }
   claim if fails TooCommon(_) { nothing_fits(items, limits, tail) }
   claim if fails TooCommon(_) { arrange_anyway never called }
+  claim before search(_, _, _, _) { not any_too_common(items, limits, tail) }
 
   found = shortages(items, limits, tail)
   if not found.is_empty() { fail TooCommon { shortages: found } }
@@ -122,10 +120,7 @@ pub fn shortages(items: [Traits], limits: [Limit], tail: [Traits] = []) -> List<
     fails NoLimit {
   claim fails == not have_limits(tail + items, limits)
   claim if fails NoLimit(refusal) { lacks_limit(refusal.name, tail + items, limits) }
-  claim if succeeds {
-    every shortage in result { room.is_too_common(shortage.name, items, limits, tail) }
-  }
-
+  claim if succeeds { room.are_shortages(result, items, limits, tail) }
   claim if succeeds and not result.is_empty() { nothing_fits(items, limits, tail) }
 
   check_traits(items, limits, tail)
@@ -186,6 +181,10 @@ pub spec fn lacks_limit(name: Text, items: [Traits], limits: [Limit]) -> Bool {
 // No stretch of the line that ends in this batch is too crowded.
 pub spec fn fits(batch: [Traits], limits: [Limit], tail: [Traits]) -> Bool {
   every limit in limits { recount.keeps_limit(tail + batch, tail.size, limit) }
+}
+
+pub spec fn any_too_common(items: [Traits], limits: [Limit], tail: [Traits]) -> Bool {
+  any name: Text { room.is_too_common(name, items, limits, tail) }
 }
 
 pub spec fn nothing_fits(items: [Traits], limits: [Limit], tail: [Traits]) -> Bool {

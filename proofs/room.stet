@@ -20,24 +20,55 @@ spec fn is_full_at(most: [Int], at: Int, name: Text, limits: [Limit]) -> Bool {
   }
 }
 
-proof fn earliest_is_ceiling(most: [Int], name: Text, size: Int, limits: [Limit], tail: [Traits]) {
+proof fn earliest_is_room(most: [Int], name: Text, size: Int, limits: [Limit], tail: [Traits]) {
   require is_earliest(most, name, limits, tail), most.size == tail.size + size + 1
-  claim is_ceiling(most[tail.size + size] - most[tail.size], name, size, limits, tail)
+  claim is_room(most[tail.size + size] - most[tail.size], name, size, limits, tail)
 
   room = most[tail.size + size] - most[tail.size]
+  rises_by_one_at_most(most, name, limits, tail, size)
   prove every items: [Traits] {
-    if items.size == size and items.count(item => item.has(name)) > room {
-      is_too_common(name, items, limits, tail)
+    if items.size == size {
+      is_too_common(name, items, limits, tail) == (items.count(item => item.has(name)) > room)
     }
   } by {
-    prove every batch: [Traits] {
-      if is_permutation(batch, items) { not is_spaced(name, batch, limits, tail) }
-    } by {
-      permutation_size(batch, items)
-      permutation_sum(batch, items, item => Int(item.has(name)))
-      if is_spaced(name, batch, limits, tail) {
-        stays_behind(most, name, batch, limits, tail, size)
-      }
+    if items.count(item => item.has(name)) > room {
+      more_is_too_common(most, name, items, limits, tail)
+    } else {
+      batch = dealt(most, name, items, tail.size)
+      dealt_follows(most, name, items, limits, tail)
+      follower_is_spaced(most, name, batch, limits, tail)
+      prove is_permutation(batch, items) and is_spaced(name, batch, limits, tail)
+    }
+  }
+}
+
+proof fn rises_by_one_at_most(most: [Int], name: Text, limits: [Limit], tail: [Traits], done: Int) {
+  require is_earliest(most, name, limits, tail), 0 <= done < most.size - tail.size
+  claim 0 <= most[tail.size + done] - most[tail.size] <= done
+
+  if done > 0 { rises_by_one_at_most(most, name, limits, tail, done - 1) }
+}
+
+// No batch beats the earliest one.
+
+proof fn more_is_too_common(
+  most: [Int],
+  name: Text,
+  items: [Traits],
+  limits: [Limit],
+  tail: [Traits],
+) {
+  require is_earliest(most, name, limits, tail), most.size == tail.size + items.size + 1
+  require items.count(item => item.has(name)) > most[tail.size + items.size] - most[tail.size]
+  claim is_too_common(name, items, limits, tail)
+
+  prove every batch: [Traits] {
+    if is_permutation(batch, items) { not is_spaced(name, batch, limits, tail) }
+  } by {
+    permutation_size(batch, items)
+    permutation_sum(batch, items, item => Int(item.has(name)))
+    if is_spaced(name, batch, limits, tail) {
+      stays_behind(most, name, batch, limits, tail, batch.size)
     }
   }
 }
@@ -73,5 +104,126 @@ proof fn stays_behind(
     }
 
     prove count_with_trait(line, name, 0, at + 1) <= most[at + 1]
+  }
+}
+
+// Items that are within the room can be dealt into the earliest batch's places, and are then
+// spaced.
+
+// Fills the places from the back. Each gets an item with the trait if the earliest batch has it
+// there and one is left, and otherwise one without.
+spec fn dealt(most: [Int], name: Text, items: [Traits], tail_size: Int) -> [Traits] {
+  require 0 <= tail_size, tail_size + items.size < most.size
+  decreases items.size
+  claim result.size == items.size
+
+  if items.size == 0 { return [] }
+  at = next_dealt(most, name, items, tail_size)
+  dealt(most, name, items.without(at), tail_size) + [items[at]]
+}
+
+spec fn next_dealt(most: [Int], name: Text, items: [Traits], tail_size: Int) -> Int {
+  require 0 <= tail_size, tail_size + items.size < most.size, items.size > 0
+  claim 0 <= result < items.size
+
+  end = tail_size + items.size
+  items.find_where(item => item.has(name) == (most[end] > most[end - 1])) else 0
+}
+
+// The batch only has the trait in places where the earliest one does.
+spec fn follows(most: [Int], name: Text, batch: [Traits], tail_size: Int) -> Bool {
+  require 0 <= tail_size, tail_size + batch.size < most.size
+
+  every at, item in batch {
+    if item.has(name) { most[tail_size + at + 1] > most[tail_size + at] }
+  }
+}
+
+proof fn dealt_follows(most: [Int], name: Text, items: [Traits], limits: [Limit], tail: [Traits]) {
+  require is_earliest(most, name, limits, tail), tail.size + items.size < most.size
+  require items.count(item => item.has(name)) <= most[tail.size + items.size] - most[tail.size]
+  decreases items.size
+  claim is_permutation(dealt(most, name, items, tail.size), items)
+  claim follows(most, name, dealt(most, name, items, tail.size), tail.size)
+
+  if items.size > 0 {
+    at = next_dealt(most, name, items, tail.size)
+    rises_by_one_at_most(most, name, limits, tail, items.size - 1)
+    sum_without(items, at, item => Int(item.has(name)))
+    dealt_follows(most, name, items.without(at), limits, tail)
+  }
+}
+
+proof fn follower_is_spaced(
+  most: [Int],
+  name: Text,
+  batch: [Traits],
+  limits: [Limit],
+  tail: [Traits],
+) {
+  require is_earliest(most, name, limits, tail), most.size == tail.size + batch.size + 1
+  require follows(most, name, batch, tail.size)
+  claim is_spaced(name, batch, limits, tail)
+
+  prove every limit in limits {
+    every at, item in batch {
+      if limit.name == name and item.has(name) { is_clear(tail + batch, tail.size + at, limit) }
+    }
+  } by {
+    (line, place) = (tail + batch, tail.size + at)
+    prove every end in place + 1..line.size + 1 {
+      every start in max(end - limit.in_any, 0)..place + 1 {
+        count_with_trait(line, name, start, end) <= limit.at_most
+      }
+    } by {
+      follower_keeps_limit(most, batch, limit, limits, tail, at, start, end)
+    }
+  }
+}
+
+// The last item with the trait in a stretch went where the limit wasn't full.
+proof fn follower_keeps_limit(
+  most: [Int],
+  batch: [Traits],
+  limit: Limit,
+  limits: [Limit],
+  tail: [Traits],
+  at: Int,
+  start: Int,
+  end: Int,
+) {
+  require is_earliest(most, limit.name, limits, tail), most.size == tail.size + batch.size + 1
+  require follows(most, limit.name, batch, tail.size), limits.has(limit)
+  require 0 <= at < batch.size, batch[at].has(limit.name)
+  require max(end - limit.in_any, 0) <= start <= tail.size + at < end < most.size
+  decreases end
+  claim count_with_trait(tail + batch, limit.name, start, end) <= limit.at_most
+
+  if batch[end - 1 - tail.size].has(limit.name) {
+    prove not is_full_at(most, end - 1, limit.name, limits)
+    follower_has_no_more(most, limit.name, batch, limits, tail, max(end - limit.in_any, 0), end)
+    prove count_with_trait(tail + batch, limit.name, max(end - limit.in_any, 0), end)
+      <= limit.at_most
+  } else {
+    follower_keeps_limit(most, batch, limit, limits, tail, at, start, end - 1)
+  }
+}
+
+proof fn follower_has_no_more(
+  most: [Int],
+  name: Text,
+  batch: [Traits],
+  limits: [Limit],
+  tail: [Traits],
+  start: Int,
+  end: Int,
+) {
+  require is_earliest(most, name, limits, tail), most.size == tail.size + batch.size + 1
+  require follows(most, name, batch, tail.size), 0 <= start <= end < most.size
+  decreases end
+  claim count_with_trait(tail + batch, name, start, end) <= most[end] - most[start]
+
+  if start < end {
+    follower_has_no_more(most, name, batch, limits, tail, start, end - 1)
   }
 }

@@ -1,4 +1,4 @@
-import spacing { Limit, NoLimit, Shortage, Traits, shortages }
+import spacing { Limit, NoLimit, Shortage, TooCommon, Traits, arrange, shortages }
 import ./helpers { Flags, Ratios, batch, items_of, limit, limits_of, plain_violations }
 
 test "a partial window at the end has room too" {
@@ -15,6 +15,13 @@ test "the tail takes up room" {
 
 test "a tail that's already crowded isn't a shortage" {
   expect shortages(batch("a - - -"), [limit("a", 2, 5)], batch("a a a")) == []
+}
+
+test "a crowded tail adds no shortage, and hides none" {
+  (limits, tail) = ([limit("a", 1, 3), limit("b", 1, 2)], batch("a a"))
+  expect shortages(batch("- - -"), limits, tail) == []
+  expect shortages(batch("a b b"), limits, tail) == []
+  expect shortages(batch("a a b"), limits, tail) == [Shortage { name: "a", count: 2, room: 1 }]
 }
 
 test "two limits on a trait can leave less room than either" {
@@ -66,4 +73,28 @@ test "it matches trying every choice of places" (
   }
 
   expect shortages(items, limits, tail) == expected
+}
+
+type Length = Int where 0 <= it <= 400
+
+test "a long batch is refused from one item past its room" (
+  at_most: Length,
+  slack: Length,
+  size: Length,
+  quiet: Length,
+) {
+  // The tail is a full window's worth of the trait and then `quiet` plain items, so the batch has
+  // to wait for the rest of that window. After that, each window's length holds `at_most` more.
+  rule = limit("a", at_most, at_most + slack + 1)
+  tail = batch("a ".repeat(at_most) + "- ".repeat(quiet))
+  free = max(size - max(slack + 1 - quiet, 0), 0)
+  room = free / rule.in_any * at_most + min(free % rule.in_any, at_most)
+
+  var items = batch("- ".repeat(size - room) + "a ".repeat(room))
+  expect arrange(items, [rule], tail).violations == []
+  if room < size {
+    items[0] = ["a"]
+    expect arrange(items, [rule], tail) fails TooCommon { .. }
+    expect shortages(items, [rule], tail) == [Shortage { name: "a", count: room + 1, room }]
+  }
 }
