@@ -178,6 +178,8 @@ fn Search.apply(edit self, move: Move) {
     for starts in [left, tally.mirrored(move), right] { @note_crowded(limit, starts) }
   }
 
+  // A long reversal takes time even if it touches no limit.
+  if move.kind is :reversal { @steps += distance / counts_per_step }
   move.apply_to(edit @sequence)
 }
 

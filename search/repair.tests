@@ -32,3 +32,13 @@ test "the search's bookkeeping matches a fresh start after each move" (
     if not is_shake { expect search.penalty <= before }
   }
 }
+
+test "a reversal is charged for its length, even if it touches no limit" {
+  grouped = group(List.filled(801, models[0]) + [models[1]], rules)
+  var search = Search.new(List<Size>.filled(801, 0) + [1], grouped, rules, [], 0)
+  move = Move { kind: :reversal, first: 0, last: 800 }
+  search.find_touched(move)
+  before = search.steps
+  search.apply(move)
+  expect search.touched == [] and search.steps == before + 100
+}
