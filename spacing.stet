@@ -3,6 +3,8 @@
 
 pub module
 
+must terminate
+
 import ./limits as words
 import ./recount
 import ./room
@@ -78,6 +80,7 @@ pub fn arrange(
   claim if fails TooCommon(_) { nothing_fits(items, limits, tail) }
   claim if fails TooCommon(_) { arrange_anyway never called }
   claim before search(_, _, _, _) { not any_too_common(items, limits, tail) }
+  claim before repair.Search.pick_move(_) { may_move_again(options) }
 
   found = shortages(items, limits, tail)
   if not found.is_empty() { fail TooCommon { shortages: found } }
@@ -94,6 +97,7 @@ pub fn arrange_anyway(
   claim if succeeds { is_honest(result, items, limits, tail) }
   claim fails == not have_limits(tail + items, limits)
   claim if fails NoLimit(refusal) { lacks_limit(refusal.name, tail + items, limits) }
+  claim before repair.Search.pick_move(_) { may_move_again(options) }
 
   check_traits(items, limits, tail)
   order = search(items, limits, tail, options)
@@ -134,6 +138,9 @@ pub fn shortages(items: [Traits], limits: [Limit], tail: [Traits] = []) -> List<
 
 fn search(items: [Traits], limits: [Limit], tail: [Traits], options: Options) -> List<Size> {
   claim groups.is_each_once(result, items.size)
+  claim before repair.repair(max_steps: given) {
+    if options.max_steps is some(wanted) { given == wanted } else { given <= most_default_steps }
+  }
 
   // A limit that no window can break would only split groups.
   binding = limits.filter(limit => limit.at_most < limit.in_any)
@@ -185,6 +192,11 @@ pub spec fn fits(batch: [Traits], limits: [Limit], tail: [Traits]) -> Bool {
 
 pub spec fn any_too_common(items: [Traits], limits: [Limit], tail: [Traits]) -> Bool {
   any name: Text { room.is_too_common(name, items, limits, tail) }
+}
+
+// The moves that the search has tried so far haven't used up `max_steps`, at 20 or more each.
+pub spec fn may_move_again(options: Options) -> Bool {
+  20 * repair.Search.pick_move.calls.size < (options.max_steps else most_default_steps)
 }
 
 pub spec fn nothing_fits(items: [Traits], limits: [Limit], tail: [Traits]) -> Bool {

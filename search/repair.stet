@@ -43,17 +43,37 @@ pub fn repair(
   seed: Int,
   max_steps: Size,
 ) -> List<Size> {
+  claim before Search.run(_, given) { given == max_steps }
+  claim before Search.pick_move(_) { steps_per_pick * Search.pick_move.calls.size < max_steps }
+
   if groups.size < 2 { return sequence }
 
   var search = Search.new(sequence, groups, limits, tail, seed)
-  var best = search.sequence, best_penalty = search.penalty
+  search.run(max_steps)
+}
+
+fn Search.run(edit self, max_steps: Size) -> List<Size> {
+  // It starts no move once its steps are used, and doesn't give up before then.
+  claim before Search.pick_move(search) { search.steps < max_steps }
+  claim before Search.pick_move(_) {
+    old @steps + steps_per_pick * Search.pick_move.calls.size < max_steps
+  }
+
+  claim @penalty <= 0 or @steps >= max_steps
+
+  var best = @sequence, best_penalty = @penalty
   loop {
-    search.descend(max_steps)
-    if search.penalty < best_penalty { (best, best_penalty) = (search.sequence, search.penalty) }
-    if best_penalty == 0 or search.steps >= max_steps { return best }
-    search.shake()
+    decreases max(max_steps - @steps, 0)
+    invariant @steps >= old @steps + steps_per_pick * Search.pick_move.calls.size
+
+    @descend(max_steps)
+    if @penalty < best_penalty { (best, best_penalty) = (@sequence, @penalty) }
+    if not @should_go_on(max_steps) { return best }
+    @shake(max_steps)
   }
 }
+
+fn Search.should_go_on(self, max_steps: Size) -> Bool { @penalty > 0 and @steps < max_steps }
 
 fn Search.new(
   take sequence: List<Size>,
@@ -62,6 +82,8 @@ fn Search.new(
   tail: [Traits],
   seed: Int,
 ) -> Search {
+  claim result.steps >= 0
+
   var places_with = List.filled(limits.size, List<Size>())
   for place, group in sequence {
     for limit in groups[group].limits { places_with[limit].push(place) }
@@ -84,8 +106,13 @@ fn Search.new(
 
 // Tries moves until nothing is crowded, it's stuck or it has used `max_steps`.
 fn Search.descend(edit self, max_steps: Size) {
+  claim @steps >= old @steps + steps_per_pick * Search.pick_move.calls.size
+
   var since_gain = 0
-  while @penalty > 0 and @steps < max_steps {
+  while @should_go_on(max_steps) {
+    decreases max_steps - @steps
+    invariant @steps >= old @steps + steps_per_pick * Search.pick_move.calls.size
+
     before = @penalty
     @try_move()
     since_gain = if @penalty < before { 0 } else { since_gain + 1 }
@@ -93,9 +120,15 @@ fn Search.descend(edit self, max_steps: Size) {
   }
 }
 
-fn Search.shake(edit self) {
-  for _ in 0..moves_per_shake {
-    if @penalty == 0 { return }
+fn Search.shake(edit self, max_steps: Size) {
+  claim @steps >= old @steps + steps_per_pick * Search.pick_move.calls.size
+  claim if (old self).should_go_on(max_steps) { @steps > old @steps }
+
+  for round in 0..moves_per_shake {
+    invariant @steps >= old @steps + steps_per_pick * Search.pick_move.calls.size
+    invariant @steps >= old @steps + round
+
+    if not @should_go_on(max_steps) { return }
     move = @pick_move()
     @find_touched(move)
     @apply(move)
@@ -103,6 +136,9 @@ fn Search.shake(edit self) {
 }
 
 fn Search.try_move(edit self) {
+  claim @steps >= old @steps + steps_per_pick
+  claim Search.pick_move.calls.size == 1
+
   move = @pick_move()
   @find_touched(move)
   if @is_no_worse(move) { @apply(move) }
@@ -111,6 +147,8 @@ fn Search.try_move(edit self) {
 // Half of the moves start at an item that crowds a window. The rest stir the line elsewhere, which
 // opens gaps for those items.
 fn Search.pick_move(edit self) -> Move {
+  claim @steps == old @steps + steps_per_pick
+
   @steps += steps_per_pick
   place = if @rng.chance(0.5) { @pick_culprit() } else { @rng.below(@sequence.size) }
   other = @pick_partner(place)
@@ -128,6 +166,8 @@ fn Search.pick_partner(edit self, place: Size) -> Size {
 
 fn Search.pick_culprit(edit self) -> Size {
   loop {
+    decreases @suspects.size
+
     window = @suspects.key_at(@rng.below(@suspects.size))
     tally = @tallies[window.limit]
     if tally.is_crowded(window.start) { return tally.pick_culprit(window.start, edit @rng) }
@@ -137,6 +177,8 @@ fn Search.pick_culprit(edit self) -> Size {
 
 // Sets `touched` to the limits whose items the move shifts.
 fn Search.find_touched(edit self, move: Move) {
+  claim @steps >= old @steps
+
   @touched.clear()
   match move.kind {
     :swap => {
@@ -151,6 +193,8 @@ fn Search.find_touched(edit self, move: Move) {
 }
 
 fn Search.is_no_worse(edit self, move: Move) -> Bool {
+  claim @steps >= old @steps
+
   // `unseen` is the most that the limits not yet looked at could win back.
   var change: Penalty = 0, unseen = @touched.sum(limit => @tallies[limit].penalty)
   for limit in @touched {
@@ -165,6 +209,8 @@ fn Search.is_no_worse(edit self, move: Move) -> Bool {
 }
 
 fn Search.apply(edit self, move: Move) {
+  claim @steps >= old @steps
+
   distance = move.last - move.first
   for at in 0..@touched.size {
     limit = @touched[at]
@@ -184,6 +230,8 @@ fn Search.apply(edit self, move: Move) {
 }
 
 fn Search.note_crowded(edit self, limit: Size, starts: Starts) {
+  claim @steps >= old @steps
+
   for start in starts.from..starts.to {
     @steps += 1
     if @tallies[limit].is_crowded(start) { @suspects.add(Window { limit, start }) }

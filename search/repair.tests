@@ -25,7 +25,7 @@ test "the search's bookkeeping matches a fresh start after each move" (
     if search.penalty == 0 { break }
     before = search.penalty
     is_shake = round % 10 == 0
-    if is_shake { search.shake() } else { search.try_move() }
+    if is_shake { search.shake(Size.largest()) } else { search.try_move() }
     fresh = Search.new(search.sequence, grouped, rules, tail, seed)
     expect search.tallies == fresh.tallies and search.penalty == fresh.penalty
     expect search.suspects.has_all(fresh.suspects)
@@ -41,4 +41,22 @@ test "a reversal is charged for its length, even if it touches no limit" {
   before = search.steps
   search.apply(move)
   expect search.touched == [] and search.steps == before + 100
+}
+
+type Steps = Int where 0 <= it <= 20_000
+
+test "a hopeless search uses all its steps, and at most one move more" (
+  max_steps: Steps,
+  seed: Int,
+) {
+  // So short a line gets stuck quickly, and so is shaken too.
+  grouped = group([models[3], models[3], models[1]], rules)
+  var search = Search.new([0, 0, 1], grouped, rules, [], seed)
+  to_set_up = search.steps
+  _ = search.run(max_steps)
+  if max_steps <= to_set_up {
+    expect search.steps == to_set_up
+  } else {
+    expect max_steps <= search.steps < max_steps + 2 * steps_per_pick
+  }
 }
