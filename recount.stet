@@ -1,6 +1,8 @@
 // Finds the windows that are over their limits. It shares no code with the search, so a mistake
 // there can't reach the report.
 
+must not panic
+
 import ./limits { Limit, Traits }
 
 // The places `start..end` hold `count` items with the limit's trait, which is too many. The batch's
@@ -9,7 +11,7 @@ pub data Violation { limit: Limit, start: Int, end: Int, count: Int }
 
 Violation is Shown {
   fn text(self) -> Text {
-    "{@limit.name}: {@count} in places {@start} to {@end - 1}, over the limit of {@limit.at_most}"
+    "{@limit.name}: {@count} in places {@start} to {i128(@end) - 1}, over the limit of {@limit.at_most}"
   }
 }
 

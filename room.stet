@@ -2,6 +2,8 @@
 
 part proofs/room
 
+must not panic
+
 import ./limits { Limit, Traits }
 import ./recount { count_with_trait }
 
@@ -55,6 +57,7 @@ fn room_for(name: Text, size: Size, limits: [Limit], tail: [Traits]) -> Int {
   var most = running_counts(tail, name)
   for end in tail.size + 1..tail.size + size + 1 {
     invariant most.size == end and is_earliest(most, name, limits, tail)
+    invariant every at, count in most { 0 <= count <= at }
 
     is_full =
       own_limits.any(limit => most[end - 1] - most[max(end - limit.in_any, 0)] >= limit.at_most)

@@ -39,6 +39,7 @@ test "a trait without a limit is refused, in the batch or in the tail" {
 }
 
 expect "{crowded(-1, 4, 3)}" == "a: 3 in places -1 to 3, over the limit of 2"
+expect "{crowded(0, Int.min_value(), 3)}".contains("0 to -9223372036854775809")
 expect "{NoLimit { name: "b" }}" == `the trait "b" has no limit`
 
 test "it matches a plain recount" (flags: List<Flags>, ratios: Ratios, tail_flags: List<Flags>) {
