@@ -11,6 +11,7 @@ import ./room
 import ./search/greedy
 import ./search/groups
 import ./search/repair
+import ./search/sizes { max_limits, max_places }
 
 // A window holds at least one item. `WindowSize.of(n)` checks a number from outside.
 pub type WindowSize = words.WindowSize
@@ -142,6 +143,8 @@ fn search(items: [Traits], limits: [Limit], tail: [Traits], options: Options) ->
     if options.max_steps is some(wanted) { given == wanted } else { given <= most_default_steps }
   }
 
+  if tail.size + items.size > max_places or limits.size > max_limits { too_large() }
+
   // A limit that no window can break would only split groups.
   binding = limits.filter(limit => limit.at_most < limit.in_any)
   grouped = groups.group(items, binding)
@@ -149,6 +152,12 @@ fn search(items: [Traits], limits: [Limit], tail: [Traits], options: Options) ->
   max_steps = options.max_steps else min(items.size * default_steps_per_item, most_default_steps)
   sequence = repair.repair(first, grouped, binding, tail, options.seed, max_steps)
   groups.order_of(sequence, grouped, items.size)
+}
+
+fn too_large() -> never {
+  panic(
+    "the search can't order more than {max_places} places, or follow more than {max_limits} limits"
+  )
 }
 
 fn check_traits(items: [Traits], limits: [Limit], tail: [Traits]) {

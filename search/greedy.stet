@@ -1,8 +1,13 @@
 // Makes the first sequence, from front to back. Each place goes to the group that crowds it least,
 // and among those, to the one whose traits are tightest.
 
+must only panic explicitly
+
 import ../limits { Limit, Traits }
-import ./groups { Group }
+import ./groups {
+  Group, are_groups, are_limits, few_limits_apply, is_rising, is_sequence_of, item_count,
+}
+import ./sizes { max_limits, max_places }
 
 // How far along one limit is. `recent` has the places with its trait that could still share a
 // window with the next place, and `left` counts the items with its trait that are yet to be placed.
@@ -13,20 +18,72 @@ type Score { crowding: Int = 0, tightness: F64 = 0.0 }
 
 // Returns the group for each place.
 pub fn first_sequence(groups: [Group], limits: [Limit], tail: [Traits]) -> List<Size> {
+  spec size = item_count(groups)
+
+  require groups.all(group => group.limits.all(limit => limit < limits.size))
+  proved require are_groups(groups, size, limits.size)
+  proved require tail.size + size <= max_places, limits.size <= max_limits
+  claim is_sequence_of(result, groups)
+
   var progress = limits.map(limit => Progress.new(limit, tail))
-  for group in groups {
-    for limit in group.limits { progress[limit].left += group.members.size }
+  for at, group in groups {
+    invariant progress.size == limits.size
+    invariant every one in progress {
+      one.recent.size <= tail.size and 0 <= one.left <= item_count(groups[..at])
+    }
+
+    prove item_count(groups[..at]) + group.members.size <= size
+    for done, limit in group.limits {
+      invariant progress.size == limits.size
+      invariant every one in progress {
+        one.recent.size <= tail.size and 0 <= one.left <= item_count(groups[..at + 1])
+      }
+
+      invariant every later in group.limits[done..] {
+        progress[later].left <= item_count(groups[..at])
+      }
+
+      progress[limit].left += group.members.size
+    }
   }
 
   var unplaced = groups.map(group => group.members.size)
   var open = List<Size>.filled_by(groups.size, group => group)
   var sequence = List<Size>(), scores = List.filled(limits.size, Score {})
   for place in 0..unplaced.sum() {
-    for limit in 0..limits.size { scores[limit] = progress[limit].score_at(place) }
+    invariant progress.size == limits.size, scores.size == limits.size, unplaced.size == groups.size
+    invariant sequence.size == place, sequence.all(group => group < groups.size)
+    invariant unplaced.sum() == size - place
+    invariant every at, group in groups {
+      sequence.count_of(at) + unplaced[at] == group.members.size
+    }
+
+    invariant is_rising(open), open.all(group => group < groups.size)
+    invariant every at, count in unplaced { count >= 0 and open.has(at) == (count > 0) }
+    invariant every one in progress { one.is_within(tail.size + place) }
+
+    for limit in 0..limits.size {
+      invariant progress.size == limits.size, scores.size == limits.size
+      invariant every one in progress { one.is_within(tail.size + place) }
+      invariant every at in 0..limit { 0 <= scores[at].crowding <= max_places }
+
+      scores[limit] = progress[limit].score_at(place)
+    }
+
+    prove any count in unplaced { count > 0 }
     choice = best_choice(open, groups, scores)
     group = open[choice]
     sequence.push(group)
-    for limit in groups[group].limits { progress[limit].add(place) }
+    for done, limit in groups[group].limits {
+      invariant progress.size == limits.size
+      invariant every one in progress { one.is_within(tail.size + place + 1) }
+      invariant every later in groups[group].limits[done..] {
+        progress[later].is_within(tail.size + place)
+      }
+
+      progress[limit].add(place)
+    }
+
     unplaced[group] -= 1
     if unplaced[group] == 0 { _ = open.remove(choice) }
   }
@@ -36,10 +93,20 @@ pub fn first_sequence(groups: [Group], limits: [Limit], tail: [Traits]) -> List<
 
 // Returns a position in `open`. The first of equal groups wins.
 fn best_choice(open: [Size], groups: [Group], scores: [Score]) -> Size {
+  require open.all(group => group < groups.size)
+  require groups.all(group => group.limits.all(limit => limit < scores.size))
+  proved require every group in groups { are_limits(group.limits, scores.size) }
+  proved require scores.size <= max_limits,
+    every score in scores { 0 <= score.crowding <= max_places }
+  claim open.is_empty() or result < open.size
+
   var choice: Size = 0, best = Score {}
   for at, group in open {
     var score = Score {}
-    for limit in groups[group].limits {
+    proof few_limits_apply(groups[group].limits, scores.size)
+    for done, limit in groups[group].limits {
+      invariant 0 <= score.crowding <= done * max_places
+
       score.crowding += scores[limit].crowding
       score.tightness += scores[limit].tightness
     }
@@ -55,6 +122,8 @@ fn Score.beats(self, other: Score) -> Bool {
 }
 
 fn Progress.new(limit: Limit, tail: [Traits]) -> Progress {
+  claim result.recent.size <= tail.size and result.left == 0
+
   var recent = Deque<Int>()
   for at, item in tail {
     if item.has(limit.name) { recent.push_back(at - tail.size) }
@@ -64,8 +133,11 @@ fn Progress.new(limit: Limit, tail: [Traits]) -> Progress {
 }
 
 // Places have to be scored in rising order, since this forgets those that are out of reach.
-fn Progress.score_at(edit self, place: Int) -> Score {
-  while @recent.first() is some(oldest) and place - oldest >= @limit.in_any {
+fn Progress.score_at(edit self, place: Size) -> Score {
+  claim @recent.size <= old @recent.size and @left == old @left
+  claim 0 <= result.crowding <= @recent.size + 1
+
+  while @recent.first() is some(oldest) and oldest <= place - @limit.in_any {
     _ = @recent.pop_front()
   }
 
@@ -78,7 +150,14 @@ fn Progress.places_needed(self) -> F64 {
   if @limit.at_most == 0 { 0.0 } else { F64(@left) * F64(@limit.in_any) / F64(@limit.at_most) }
 }
 
-fn Progress.add(edit self, place: Int) {
+fn Progress.add(edit self, place: Size) {
+  proved require @is_within(max_places)
+
   @recent.push_back(place)
   @left -= 1
+}
+
+// It has counted no more than `places` items.
+spec fn Progress.is_within(self, places: Int) -> Bool {
+  @recent.size <= places and @left >= -places
 }

@@ -7,13 +7,26 @@ pub data Group { limits: List<Size>, members: List<Size> }
 
 // Groups are in the order of their first members.
 pub fn group(items: [Traits], limits: [Limit]) -> List<Group> {
+  claim are_groups(result, items.size, limits.size)
+
   var limits_by_name = Map<Text, List<Size>>()
-  for at, limit in limits { limits_by_name.get_or_insert(limit.name, []).push(at) }
+  for at, limit in limits {
+    invariant every _, found in limits_by_name { found.all(other => other < limits.size) }
+
+    limits_by_name.get_or_insert(limit.name, []).push(at)
+  }
 
   var members_by_limits = Map<List<Size>, List<Size>>()
   for at, item in items {
+    invariant members_by_limits.values().sum(members => members.size) == at
+    invariant every key, members in members_by_limits {
+      are_limits(key, limits.size) and are_members(members, items.size)
+    }
+
     var applying = List<Size>()
     for name in item {
+      invariant applying.all(limit => limit < limits.size)
+
       if limits_by_name.get(name) is some(found) { applying.extend(found) }
     }
 
@@ -40,6 +53,43 @@ pub fn order_of(sequence: [Size], groups: [Group], size: Size) -> List<Size> {
   var order = List<Size>.filled_by(size, item => item)
   order.sort_by_int(item => place_of[item])
   order
+}
+
+// The groups share out `size` items, and name only the first `limit_count` limits.
+pub spec fn are_groups(groups: [Group], size: Int, limit_count: Int) -> Bool {
+  item_count(groups) == size and every group in groups {
+    are_limits(group.limits, limit_count) and are_members(group.members, size)
+  }
+}
+
+pub spec fn are_limits(limits: [Size], limit_count: Int) -> Bool {
+  is_rising(limits) and every limit in limits { limit < limit_count }
+}
+
+pub spec fn are_members(members: [Size], size: Int) -> Bool {
+  members.size > 0 and every item in members { item < size }
+}
+
+pub spec fn is_rising(numbers: [Size]) -> Bool {
+  every j in 0..numbers.size {
+    every i in 0..j { numbers[i] < numbers[j] }
+  }
+}
+
+// The sequence has each group as often as that has members.
+pub spec fn is_sequence_of(sequence: [Size], groups: [Group]) -> Bool {
+  sequence.size == item_count(groups)
+    and (every group in sequence { group < groups.size })
+    and every at, group in groups { sequence.count_of(at) == group.members.size }
+}
+
+pub spec fn item_count(groups: [Group]) -> Int { groups.sum(group => group.members.size) }
+
+pub proof fn few_limits_apply(limits: [Size], limit_count: Int) {
+  require are_limits(limits, limit_count), limit_count >= 0
+  claim limits.size <= limit_count
+
+  prove every at, limit in limits { at <= limit }
 }
 
 pub spec fn is_each_once(order: [Size], size: Int) -> Bool {
