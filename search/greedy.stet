@@ -1,7 +1,7 @@
 // Makes the first sequence, from front to back. Each place goes to the group that crowds it least,
 // and among those, to the one whose traits are tightest.
 
-must only panic explicitly
+must not panic
 
 import ../limits { Limit, Traits }
 import ./groups {

@@ -1,5 +1,7 @@
 // Items that come under the same limits are interchangeable, so the search orders groups of them.
 
+must not panic
+
 import ../limits { Limit, Traits }
 
 // The positions of the limits that apply, and of the items, both in rising order.
@@ -41,10 +43,16 @@ pub fn group(items: [Traits], limits: [Limit]) -> List<Group> {
 // Turns a sequence of groups into an order of the `size` items. A group's members fill its places
 // in the order that they were given.
 pub fn order_of(sequence: [Size], groups: [Group], size: Size) -> List<Size> {
+  proved require is_sequence_of(sequence, groups)
+  proved require every group in groups { are_members(group.members, size) }
   claim is_each_once(result, size)
 
   var place_of = List.filled(size, 0), used = List.filled(groups.size, 0)
   for place, group in sequence {
+    invariant place_of.size == size and used.size == groups.size
+    invariant every at, count in used { count == sequence[..place].count_of(at) }
+
+    prove sequence[..place].count_of(group) < sequence.count_of(group)
     place_of[groups[group].members[used[group]]] = place
     used[group] += 1
   }

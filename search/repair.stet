@@ -2,10 +2,13 @@
 // higher, since most of the way to a better sequence is over level ground. When that stops
 // helping, it shakes the sequence with a few moves that may make it worse.
 
+must not panic
+
 import random
 import ../limits { Limit, Traits }
-import ./groups { Group }
-import ./tally { Move, MoveKind, Penalty, Starts, Tally }
+import ./groups { Group, are_groups, few_limits_apply, is_sequence_of }
+import ./sizes { max_limits, max_places }
+import ./tally { Move, MoveKind, Penalty, Starts, Tally, max_penalty, penalty_means_crowding }
 
 const swap_share = 0.4
 
@@ -28,11 +31,20 @@ type Search {
   touched: List<Size> = [],
   sequence: List<Size>,
   tallies: List<Tally>,
-  suspects: Set<Window> = Set(),
+  suspects: Set<Window>,
   penalty: Penalty,
   rng: random.Rng,
-  steps: Int = 0,
+  steps: Int,
 }
+  claim @sequence.size >= 2 and is_sequence_of(@sequence, @groups)
+  claim @sequence.all(group => group < @groups.size)
+  claim @groups.all(group => group.limits.all(limit => limit < @tallies.size))
+  claim @groups.all(group => group.limits.size <= max_limits)
+  claim @touched.size <= 2 * max_limits and @touched.all(limit => limit < @tallies.size)
+  claim @tallies.size <= max_limits and @tallies.all(tally => tally.batch_size() == @sequence.size)
+  claim @penalty == @tallies.sum(tally => tally.penalty)
+  claim are_windows(@suspects, @tallies)
+  claim every limit, tally in @tallies { has_crowded(@suspects, limit, tally) }
 
 // Returns the best sequence that it finds. It stops when nothing is crowded, or after `max_steps`.
 pub fn repair(
@@ -43,6 +55,8 @@ pub fn repair(
   seed: Int,
   max_steps: Size,
 ) -> List<Size> {
+  proved require can_search(sequence, groups, limits, tail)
+  claim is_sequence_of(result, groups)
   claim before Search.run(_, given) { given == max_steps }
   claim before Search.pick_move(_) { steps_per_pick * Search.pick_move.calls.size < max_steps }
 
@@ -53,6 +67,8 @@ pub fn repair(
 }
 
 fn Search.run(edit self, max_steps: Size) -> List<Size> {
+  proved require @steps >= 0
+
   // It starts no move once its steps are used, and doesn't give up before then.
   claim before Search.pick_move(search) { search.steps < max_steps }
   claim before Search.pick_move(_) {
@@ -60,10 +76,12 @@ fn Search.run(edit self, max_steps: Size) -> List<Size> {
   }
 
   claim @penalty <= 0 or @steps >= max_steps
+  claim is_sequence_of(result, old @groups)
 
   var best = @sequence, best_penalty = @penalty
   loop {
     decreases max(max_steps - @steps, 0)
+    invariant @groups == old @groups and is_sequence_of(best, @groups)
     invariant @steps >= old @steps + steps_per_pick * Search.pick_move.calls.size
 
     @descend(max_steps)
@@ -82,11 +100,28 @@ fn Search.new(
   tail: [Traits],
   seed: Int,
 ) -> Search {
-  claim result.steps >= 0
+  proved require can_search(sequence, groups, limits, tail) and groups.size >= 2
+  claim result.steps >= 0 and result.groups == groups
+
+  prove sequence.size >= 2 by {
+    sum_bounds(groups, group => group.members.size, 1, max_places)
+  }
+
+  prove every group in groups { group.limits.size <= max_limits } by {
+    few_limits_apply(group.limits, limits.size)
+  }
 
   var places_with = List.filled(limits.size, List<Size>())
   for place, group in sequence {
-    for limit in groups[group].limits { places_with[limit].push(place) }
+    invariant places_with.size == limits.size
+    invariant places_with.all(places => places.all(other => other < sequence.size))
+
+    for limit in groups[group].limits {
+      invariant places_with.size == limits.size
+      invariant places_with.all(places => places.all(other => other < sequence.size))
+
+      places_with[limit].push(place)
+    }
   }
 
   tallies = List.filled_by(limits.size, limit => {
@@ -95,22 +130,30 @@ fn Search.new(
     Tally.new(limits[limit], tail, has_trait)
   })
 
-  penalty = tallies.sum(tally => tally.penalty)
-  var search = Search { groups, sequence, tallies, penalty, rng: random.new(seed) }
-  for limit in 0..limits.size {
-    search.note_crowded(limit, Starts { from: 0, to: search.tallies[limit].window_count() })
+  var penalty: Penalty = 0, suspects = Set<Window>(), steps = 0
+  for limit, tally in tallies {
+    invariant penalty == tallies[..limit].sum(done => done.penalty)
+    invariant 0 <= penalty <= limit * max_penalty
+    invariant steps >= 0 and are_windows(suspects, tallies)
+    invariant every done in 0..limit { has_crowded(suspects, done, tallies[done]) }
+
+    penalty += tally.penalty
+    every_window = Starts { from: 0, to: tally.window_count() }
+    note_crowded(edit suspects, edit steps, limit, tally, every_window)
   }
 
-  search
+  Search { groups, sequence, tallies, suspects, penalty, rng: random.new(seed), steps }
 }
 
 // Tries moves until nothing is crowded, it's stuck or it has used `max_steps`.
 fn Search.descend(edit self, max_steps: Size) {
+  proved require @steps >= 0
   claim @steps >= old @steps + steps_per_pick * Search.pick_move.calls.size
 
   var since_gain = 0
   while @should_go_on(max_steps) {
     decreases max_steps - @steps
+    invariant 0 <= since_gain <= @steps - old @steps
     invariant @steps >= old @steps + steps_per_pick * Search.pick_move.calls.size
 
     before = @penalty
@@ -136,6 +179,8 @@ fn Search.shake(edit self, max_steps: Size) {
 }
 
 fn Search.try_move(edit self) {
+  require @steps < Size.largest()
+  proved require @penalty > 0
   claim @steps >= old @steps + steps_per_pick
   claim Search.pick_move.calls.size == 1
 
@@ -147,6 +192,9 @@ fn Search.try_move(edit self) {
 // Half of the moves start at an item that crowds a window. The rest stir the line elsewhere, which
 // opens gaps for those items.
 fn Search.pick_move(edit self) -> Move {
+  require @steps < Size.largest()
+  proved require @penalty > 0
+  claim result.last < @sequence.size
   claim @steps == old @steps + steps_per_pick
 
   @steps += steps_per_pick
@@ -158,6 +206,9 @@ fn Search.pick_move(edit self) -> Move {
 
 // Picks another place, either anywhere or 2 to 128 places away at most.
 fn Search.pick_partner(edit self, place: Size) -> Size {
+  require place < @sequence.size
+  claim result < @sequence.size and result != place
+
   reach = if @rng.chance(0.5) { @sequence.size } else { 2 << @rng.below(7) }
   (low, high) = (max(place - reach, 0), min(place + reach, @sequence.size - 1))
   drawn = low + @rng.below(high - low)
@@ -165,8 +216,14 @@ fn Search.pick_partner(edit self, place: Size) -> Size {
 }
 
 fn Search.pick_culprit(edit self) -> Size {
+  proved require @penalty > 0
+  claim result < @sequence.size
+
+  proof some_window_is_crowded(@tallies)
   loop {
     decreases @suspects.size
+    invariant are_windows(@suspects, @tallies)
+    invariant every limit, tally in @tallies { has_crowded(@suspects, limit, tally) }
 
     window = @suspects.key_at(@rng.below(@suspects.size))
     tally = @tallies[window.limit]
@@ -177,6 +234,7 @@ fn Search.pick_culprit(edit self) -> Size {
 
 // Sets `touched` to the limits whose items the move shifts.
 fn Search.find_touched(edit self, move: Move) {
+  require move.last < @sequence.size
   claim @steps >= old @steps
 
   @touched.clear()
@@ -185,21 +243,30 @@ fn Search.find_touched(edit self, move: Move) {
       @touched.extend(@groups[@sequence[move.first]].limits)
       @touched.extend(@groups[@sequence[move.last]].limits)
     }
-    :reversal => for limit in 0..@tallies.size { @touched.push(limit) }
+    :reversal => for limit in 0..@tallies.size {
+      invariant @touched.size == limit and @touched.all(other => other < @tallies.size)
+
+      @touched.push(limit)
+    }
   }
 
-  @steps += @touched.size
+  spend(edit @steps, @touched.size)
   @touched.retain(limit => @tallies[limit].is_touched_by(move))
 }
 
 fn Search.is_no_worse(edit self, move: Move) -> Bool {
+  require move.last < @sequence.size
   claim @steps >= old @steps
 
   // `unseen` is the most that the limits not yet looked at could win back.
   var change: Penalty = 0, unseen = @touched.sum(limit => @tallies[limit].penalty)
-  for limit in @touched {
+  for done, limit in @touched {
+    invariant @steps >= old @steps
+    invariant change.abs() <= done * max_penalty
+    invariant -done * max_penalty <= unseen <= @touched.size * max_penalty
+
     tally = @tallies[limit]
-    @steps += 2 * min(tally.width, move.last - move.first)
+    spend(edit @steps, 2 * min(tally.width, move.last - move.first))
     change += tally.change(move)
     unseen -= tally.penalty
     if change > unseen { return false }
@@ -209,31 +276,104 @@ fn Search.is_no_worse(edit self, move: Move) -> Bool {
 }
 
 fn Search.apply(edit self, move: Move) {
+  require move.last < @sequence.size
   claim @steps >= old @steps
 
   distance = move.last - move.first
   for at in 0..@touched.size {
+    invariant @steps >= old @steps
+    invariant @tallies.size == old @tallies.size
+      and @tallies.all(tally => tally.batch_size() == @sequence.size)
+    invariant @penalty == @tallies.sum(tally => tally.penalty)
+    invariant are_windows(@suspects, @tallies)
+    invariant every limit, tally in @tallies { has_crowded(@suspects, limit, tally) }
+
+    proof sum_bounds(@tallies, tally => tally.penalty, 0, max_penalty)
     limit = @touched[at]
     edit tally = @tallies[limit]
-    @steps += distance / counts_per_step
+    spend(edit @steps, distance / counts_per_step)
     @penalty -= tally.penalty
     tally.apply(move)
     @penalty += tally.penalty
+    proof penalty_means_crowding(tally)
     if tally.penalty == 0 { continue }
     (left, right) = tally.edges(move)
-    for starts in [left, tally.mirrored(move), right] { @note_crowded(limit, starts) }
+    note_crowded(edit @suspects, edit @steps, limit, tally, left)
+    note_crowded(edit @suspects, edit @steps, limit, tally, tally.mirrored(move))
+    note_crowded(edit @suspects, edit @steps, limit, tally, right)
   }
 
   // A long reversal takes time even if it touches no limit.
-  if move.kind is :reversal { @steps += distance / counts_per_step }
+  if move.kind is :reversal { spend(edit @steps, distance / counts_per_step) }
   move.apply_to(edit @sequence)
 }
 
-fn Search.note_crowded(edit self, limit: Size, starts: Starts) {
-  claim @steps >= old @steps
+fn note_crowded(
+  edit suspects: Set<Window>,
+  edit steps: Int,
+  limit: Size,
+  tally: Tally,
+  starts: Starts,
+) {
+  require starts.to <= starts.from or (0 <= starts.from and starts.to <= tally.window_count())
+  claim steps >= old steps
+  claim every window: Window {
+    suspects.has(window)
+      == ((old suspects).has(window)
+        or (window.limit == limit and starts.has(window.start) and tally.is_over(window.start)))
+  }
 
+  if starts.to <= starts.from { return }
+  spend(edit steps, starts.to - starts.from)
   for start in starts.from..starts.to {
-    @steps += 1
-    if @tallies[limit].is_crowded(start) { @suspects.add(Window { limit, start }) }
+    invariant every window: Window {
+      suspects.has(window)
+        == ((old suspects).has(window)
+          or (window.limit == limit
+            and starts.from <= window.start < start
+            and tally.is_over(window.start)))
+    }
+
+    if tally.is_crowded(start) { suspects.add(Window { limit, start }) }
+  }
+}
+
+// The count can stop at the largest Int, which is past any `max_steps`.
+fn spend(edit steps: Int, work: Size) {
+  claim steps >= old steps
+
+  steps = steps.saturating_add(work)
+}
+
+// The claims above are written in these terms, which are never compiled.
+
+pub spec fn can_search(sequence: [Size], groups: [Group], limits: [Limit], tail: [Traits]) -> Bool {
+  are_groups(groups, sequence.size, limits.size)
+    and is_sequence_of(sequence, groups)
+    and tail.size + sequence.size <= max_places
+    and limits.size <= max_limits
+}
+
+spec fn are_windows(suspects: Set<Window>, tallies: [Tally]) -> Bool {
+  every window in suspects {
+    window.limit < tallies.size and window.start < tallies[window.limit].window_count()
+  }
+}
+
+// Each of one limit's crowded windows is a suspect.
+spec fn has_crowded(suspects: Set<Window>, limit: Size, tally: Tally) -> Bool {
+  every start in 0..tally.window_count() {
+    if tally.is_over(start) { suspects.has(Window { limit, start }) }
+  }
+}
+
+proof fn some_window_is_crowded(tallies: [Tally]) {
+  require tallies.sum(tally => tally.penalty) > 0
+  claim any tally in tallies {
+    any start in 0..tally.window_count() { tally.is_over(start) }
+  }
+
+  if tallies.first_where(tally => tally.penalty > 0) is some(tally) {
+    penalty_means_crowding(tally)
   }
 }

@@ -263,6 +263,15 @@ pub spec fn Tally.is_over(self, start: Int) -> Bool {
   0 <= start < @running.size - @width and @running[start + @width] - @running[start] > @at_most
 }
 
+pub proof fn penalty_means_crowding(tally: Tally) {
+  claim (tally.penalty > 0) == any start in 0..tally.window_count() { tally.is_over(start) }
+
+  costs = penalties(tally.running, tally.width, tally.at_most)
+  prove every start, cost in costs { cost >= 0 and (cost > 0) == tally.is_over(start) }
+  prove (costs.sum() > 0) == any cost in costs { cost > 0 }
+  prove every start in 0..tally.window_count() { tally.is_over(start) == (costs[start] > 0) }
+}
+
 // Whether a move can change a window's count.
 pub spec fn Tally.is_shifted(self, move: Move, start: Int) -> Bool {
   (left, right) = @edges(move)
