@@ -3,6 +3,7 @@
 
 pub module
 
+must only panic explicitly
 must terminate
 
 import ./limits as words
@@ -82,6 +83,8 @@ pub fn arrange(
   claim if fails TooCommon(_) { arrange_anyway never called }
   claim before search(_, _, _, _) { not any_too_common(items, limits, tail) }
   claim before repair.Search.pick_move(_) { may_move_again(options) }
+  claim never panics except [too_large]
+  claim before too_large() { is_too_large(items, limits, tail) }
 
   found = shortages(items, limits, tail)
   if not found.is_empty() { fail TooCommon { shortages: found } }
@@ -99,6 +102,8 @@ pub fn arrange_anyway(
   claim fails == not have_limits(tail + items, limits)
   claim if fails NoLimit(refusal) { lacks_limit(refusal.name, tail + items, limits) }
   claim before repair.Search.pick_move(_) { may_move_again(options) }
+  claim never panics except [too_large]
+  claim before too_large() { is_too_large(items, limits, tail) }
 
   check_traits(items, limits, tail)
   order = search(items, limits, tail, options)
@@ -114,6 +119,7 @@ pub fn violations(items: [Traits], limits: [Limit], tail: [Traits] = []) -> List
   claim if fails NoLimit(refusal) { lacks_limit(refusal.name, tail + items, limits) }
   claim if succeeds { result == recount.recounted(tail + items, tail.size, limits) }
   claim if succeeds { result.is_empty() == fits(items, limits, tail) }
+  claim never panics
 
   check_traits(items, limits, tail)
   recount.violations(tail + items, tail.size, limits)
@@ -127,6 +133,7 @@ pub fn shortages(items: [Traits], limits: [Limit], tail: [Traits] = []) -> List<
   claim if fails NoLimit(refusal) { lacks_limit(refusal.name, tail + items, limits) }
   claim if succeeds { room.are_shortages(result, items, limits, tail) }
   claim if succeeds and not result.is_empty() { nothing_fits(items, limits, tail) }
+  claim never panics
 
   check_traits(items, limits, tail)
   found = room.shortages(items, limits, tail)
@@ -206,6 +213,10 @@ pub spec fn any_too_common(items: [Traits], limits: [Limit], tail: [Traits]) -> 
 // The moves that the search has tried so far haven't used up `max_steps`, at 20 or more each.
 pub spec fn may_move_again(options: Options) -> Bool {
   20 * repair.Search.pick_move.calls.size < (options.max_steps else most_default_steps)
+}
+
+pub spec fn is_too_large(items: [Traits], limits: [Limit], tail: [Traits]) -> Bool {
+  tail.size + items.size >= 1 << 32 or limits.size > 1 << 30
 }
 
 pub spec fn nothing_fits(items: [Traits], limits: [Limit], tail: [Traits]) -> Bool {

@@ -20,7 +20,6 @@ type Score { crowding: Int = 0, tightness: F64 = 0.0 }
 pub fn first_sequence(groups: [Group], limits: [Limit], tail: [Traits]) -> List<Size> {
   spec size = item_count(groups)
 
-  require groups.all(group => group.limits.all(limit => limit < limits.size))
   proved require are_groups(groups, size, limits.size)
   proved require tail.size + size <= max_places, limits.size <= max_limits
   claim is_sequence_of(result, groups)
@@ -93,8 +92,7 @@ pub fn first_sequence(groups: [Group], limits: [Limit], tail: [Traits]) -> List<
 
 // Returns a position in `open`. The first of equal groups wins.
 fn best_choice(open: [Size], groups: [Group], scores: [Score]) -> Size {
-  require open.all(group => group < groups.size)
-  require groups.all(group => group.limits.all(limit => limit < scores.size))
+  proved require open.all(group => group < groups.size)
   proved require every group in groups { are_limits(group.limits, scores.size) }
   proved require scores.size <= max_limits,
     every score in scores { 0 <= score.crowding <= max_places }

@@ -148,6 +148,7 @@ fn Search.new(
 // Tries moves until nothing is crowded, it's stuck or it has used `max_steps`.
 fn Search.descend(edit self, max_steps: Size) {
   proved require @steps >= 0
+  claim @steps >= old @steps
   claim @steps >= old @steps + steps_per_pick * Search.pick_move.calls.size
 
   var since_gain = 0
@@ -165,7 +166,7 @@ fn Search.descend(edit self, max_steps: Size) {
 
 fn Search.shake(edit self, max_steps: Size) {
   claim @steps >= old @steps + steps_per_pick * Search.pick_move.calls.size
-  claim if (old self).should_go_on(max_steps) { @steps > old @steps }
+  claim if old @penalty > 0 and old @steps < max_steps { @steps > old @steps }
 
   for round in 0..moves_per_shake {
     invariant @steps >= old @steps + steps_per_pick * Search.pick_move.calls.size
@@ -220,8 +221,11 @@ fn Search.pick_culprit(edit self) -> Size {
   claim result < @sequence.size
 
   proof some_window_is_crowded(@tallies)
-  loop {
-    decreases @suspects.size
+
+  // Each pass forgets a window that isn't crowded, so it can't run out before it finds one that is.
+  spec count = @suspects.size
+  for forgotten in 0..@suspects.size {
+    invariant @suspects.size == count - forgotten
     invariant are_windows(@suspects, @tallies)
     invariant every limit, tally in @tallies { has_crowded(@suspects, limit, tally) }
 
@@ -230,6 +234,8 @@ fn Search.pick_culprit(edit self) -> Size {
     if tally.is_crowded(window.start) { return tally.pick_culprit(window.start, edit @rng) }
     @suspects.swap_remove(window)
   }
+
+  never
 }
 
 // Sets `touched` to the limits whose items the move shifts.
