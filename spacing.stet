@@ -72,7 +72,7 @@ pub fn arrange(
   limits: [Limit],
   tail: [Traits] = [],
   options: Options = Options {},
-) -> Plan fails NoLimit | TooCommon {
+) -> Plan fails NoLimit | TooCommon uses nothing {
   claim if succeeds { is_honest(result, items, limits, tail) }
   claim (fails NoLimit(_)) == not have_limits(tail + items, limits)
   claim if fails NoLimit(refusal) { lacks_limit(refusal.name, tail + items, limits) }
@@ -97,7 +97,7 @@ pub fn arrange_anyway(
   limits: [Limit],
   tail: [Traits] = [],
   options: Options = Options {},
-) -> Plan fails NoLimit {
+) -> Plan fails NoLimit uses nothing {
   claim if succeeds { is_honest(result, items, limits, tail) }
   claim fails == not have_limits(tail + items, limits)
   claim if fails NoLimit(refusal) { lacks_limit(refusal.name, tail + items, limits) }
@@ -114,7 +114,7 @@ pub fn arrange_anyway(
 // Lists the windows that are over their limits when the items follow the tail just as they're
 // given, by limit and then by place. Use it to check an order that was changed by hand.
 pub fn violations(items: [Traits], limits: [Limit], tail: [Traits] = []) -> List<Violation>
-    fails NoLimit {
+    fails NoLimit uses nothing {
   claim fails == not have_limits(tail + items, limits)
   claim if fails NoLimit(refusal) { lacks_limit(refusal.name, tail + items, limits) }
   claim if succeeds { result == recount.recounted(tail + items, tail.size, limits) }
@@ -128,7 +128,7 @@ pub fn violations(items: [Traits], limits: [Limit], tail: [Traits] = []) -> List
 // Lists the traits that are too common to fit in any order, without searching. Traits that each fit
 // alone may still not fit together.
 pub fn shortages(items: [Traits], limits: [Limit], tail: [Traits] = []) -> List<Shortage>
-    fails NoLimit {
+    fails NoLimit uses nothing {
   claim fails == not have_limits(tail + items, limits)
   claim if fails NoLimit(refusal) { lacks_limit(refusal.name, tail + items, limits) }
   claim if succeeds { room.are_shortages(result, items, limits, tail) }

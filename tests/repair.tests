@@ -37,6 +37,20 @@ test "repairs respect the tail" {
   expect plan.violations == []
 }
 
+test "it stops when nothing is left to mend, however many steps it may take" {
+  // The tail alone puts two windows over, and no order can mend those.
+  cars = tight_cars() + batch("- - - - -")
+  plan = arrange(cars, car_limits, batch("e e e"), Options { max_steps: Size.largest() })
+  expect plan.violations.map(window => (window.start, window.count)) == [(-3, 3), (-2, 2)]
+}
+
+test "the same seed finds the same order" {
+  options = Options { seed: each(0, -1, Int.max_value()), max_steps: each(0, 5_000, 100_000) }
+  plan = arrange(tight_cars(), car_limits, options: options)
+  expect arrange(tight_cars(), car_limits, options: options) == plan
+  expect arrange_anyway(tight_cars(), car_limits, options: options) == plan
+}
+
 test "another seed finds another order" {
   expect arrange(tight_cars(), car_limits).order
     != arrange(tight_cars(), car_limits, options: Options { seed: 1 }).order
