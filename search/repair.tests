@@ -60,3 +60,23 @@ test "a hopeless search uses all its steps, and at most one move more" (
     expect max_steps <= search.steps < max_steps + 2 * steps_per_pick
   }
 }
+
+test "each part of a move is charged for its work" {
+  wide = [Limit { name: "a", at_most: 1, in_any: 100 }, Limit { name: "b", at_most: 1, in_any: 2 }]
+  grouped = group(List.filled(3, models[1]) + List.filled(797, models[0]), wide)
+  var search = Search.new(List<Size>.filled(3, 0) + List<Size>.filled(797, 1), grouped, wide, [], 0)
+  expect search.steps == 701 + 799  // Each limit's windows.
+
+  search.steps = 0
+  move = Move { kind: :reversal, first: 2, last: 402 }
+  search.find_touched(move)
+  expect search.steps == 2  // Each limit.
+
+  search.steps = 0
+  expect search.is_no_worse(move)
+  expect search.steps == 100 + 100  // The most windows that hold just one end.
+
+  search.steps = 0
+  search.apply(move)
+  expect search.steps == 50 + 50 + 403  // The counts, the sequence and the windows that changed.
+}
