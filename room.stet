@@ -18,11 +18,7 @@ pub fn shortages(items: [Traits], limits: [Limit], tail: [Traits]) -> List<Short
   claim are_shortages(result, items, limits, tail)
 
   var found = List<Shortage>(), seen = Set<Text>()
-  for at, limit in limits {
-    invariant every name: Text {
-      seen.has(name) == limits[..at].any(other => other.name == name)
-    }
-
+  for limit in limits {
     invariant every name: Text {
       found.count(shortage => shortage.name == name)
         == Int(seen.has(name) and is_too_common(name, items, limits, tail))
@@ -39,8 +35,6 @@ pub fn shortages(items: [Traits], limits: [Limit], tail: [Traits]) -> List<Short
   // A trait with no limit is spaced in the order that the items already have.
   prove every name: Text {
     if not seen.has(name) { not is_too_common(name, items, limits, tail) }
-  } by {
-    prove is_spaced(name, items, limits, tail) and is_permutation(items, items)
   }
 
   found
@@ -56,6 +50,7 @@ fn room_for(name: Text, size: Size, limits: [Limit], tail: [Traits]) -> Int {
   // most[end] is how many of the line's first `end` places have the trait.
   var most = running_counts(tail, name)
   for end in tail.size + 1..tail.size + size + 1 {
+    // All of the reasoning in proofs/room.stet starts from this.
     invariant most.size == end and is_earliest(most, name, limits, tail)
     invariant every at, count in most { 0 <= count <= at }
 

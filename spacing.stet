@@ -228,8 +228,4 @@ pub spec fn nothing_fits(items: [Traits], limits: [Limit], tail: [Traits]) -> Bo
 proof fn too_common_spoils(name: Text, items: [Traits], limits: [Limit], tail: [Traits]) {
   require room.is_too_common(name, items, limits, tail)
   claim nothing_fits(items, limits, tail)
-
-  prove every batch: [Traits] {
-    if fits(batch, limits, tail) { room.is_spaced(name, batch, limits, tail) }
-  }
 }

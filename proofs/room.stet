@@ -37,6 +37,8 @@ proof fn earliest_is_room(most: [Int], name: Text, size: Int, limits: [Limit], t
       batch = dealt(most, name, items, tail.size)
       dealt_follows(most, name, items, limits, tail)
       follower_is_spaced(most, name, batch, limits, tail)
+
+      // This is the order that shows that the trait isn't too common.
       prove is_permutation(batch, items) and is_spaced(name, batch, limits, tail)
     }
   }
@@ -65,8 +67,6 @@ proof fn more_is_too_common(
   prove every batch: [Traits] {
     if is_permutation(batch, items) { not is_spaced(name, batch, limits, tail) }
   } by {
-    permutation_size(batch, items)
-    permutation_sum(batch, items, item => Int(item.has(name)))
     if is_spaced(name, batch, limits, tail) {
       stays_behind(most, name, batch, limits, tail, batch.size)
     }
@@ -96,14 +96,7 @@ proof fn stays_behind(
         count_with_trait(line, name, 0, at + 1)
           <= most[max(at + 1 - limit.in_any, 0)] + limit.at_most
       }
-    } by {
-      start = max(at + 1 - limit.in_any, 0)
-      prove is_clear(line, at, limit)
-      prove count_with_trait(line, name, start, at + 1) <= limit.at_most
-      prove count_with_trait(line, name, 0, start) <= most[start]
     }
-
-    prove count_with_trait(line, name, 0, at + 1) <= most[at + 1]
   }
 }
 
@@ -200,10 +193,7 @@ proof fn follower_keeps_limit(
   claim count_with_trait(tail + batch, limit.name, start, end) <= limit.at_most
 
   if batch[end - 1 - tail.size].has(limit.name) {
-    prove not is_full_at(most, end - 1, limit.name, limits)
     follower_has_no_more(most, limit.name, batch, limits, tail, max(end - limit.in_any, 0), end)
-    prove count_with_trait(tail + batch, limit.name, max(end - limit.in_any, 0), end)
-      <= limit.at_most
   } else {
     follower_keeps_limit(most, batch, limit, limits, tail, at, start, end - 1)
   }

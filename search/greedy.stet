@@ -102,9 +102,7 @@ fn best_choice(open: [Size], groups: [Group], scores: [Score]) -> Size {
   for at, group in open {
     var score = Score {}
     proof few_limits_apply(groups[group].limits, scores.size)
-    for done, limit in groups[group].limits {
-      invariant 0 <= score.crowding <= done * max_places
-
+    for limit in groups[group].limits {
       score.crowding += scores[limit].crowding
       score.tightness += scores[limit].tightness
     }

@@ -49,10 +49,8 @@ pub fn order_of(sequence: [Size], groups: [Group], size: Size) -> List<Size> {
 
   var place_of = List.filled(size, 0), used = List.filled(groups.size, 0)
   for place, group in sequence {
-    invariant place_of.size == size and used.size == groups.size
     invariant every at, count in used { count == sequence[..place].count_of(at) }
 
-    prove sequence[..place].count_of(group) < sequence.count_of(group)
     place_of[groups[group].members[used[group]]] = place
     used[group] += 1
   }

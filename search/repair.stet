@@ -36,12 +36,15 @@ type Search {
   rng: random.Rng,
   steps: Int,
 }
+  // Every index that's stored is in range, and every total has room.
   claim @sequence.size >= 2 and is_sequence_of(@sequence, @groups)
   claim @sequence.all(group => group < @groups.size)
   claim @groups.all(group => group.limits.all(limit => limit < @tallies.size))
   claim @groups.all(group => group.limits.size <= max_limits)
   claim @touched.size <= 2 * max_limits and @touched.all(limit => limit < @tallies.size)
   claim @tallies.size <= max_limits and @tallies.all(tally => tally.batch_size() == @sequence.size)
+
+  // While there's a penalty, a crowded window can be found among the suspects.
   claim @penalty == @tallies.sum(tally => tally.penalty)
   claim are_windows(@suspects, @tallies)
   claim every limit, tally in @tallies { has_crowded(@suspects, limit, tally) }
@@ -81,7 +84,6 @@ fn Search.run(edit self, max_steps: Size) -> List<Size> {
   var best = @sequence, best_penalty = @penalty
   loop {
     decreases max(max_steps - @steps, 0)
-    invariant @groups == old @groups and is_sequence_of(best, @groups)
     invariant @steps >= old @steps + steps_per_pick * Search.pick_move.calls.size
 
     @descend(max_steps)
@@ -102,10 +104,6 @@ fn Search.new(
 ) -> Search {
   proved require can_search(sequence, groups, limits, tail) and groups.size >= 2
   claim result.steps >= 0 and result.groups == groups
-
-  prove sequence.size >= 2 by {
-    sum_bounds(groups, group => group.members.size, 1, max_places)
-  }
 
   prove every group in groups { group.limits.size <= max_limits } by {
     few_limits_apply(group.limits, limits.size)
@@ -132,9 +130,7 @@ fn Search.new(
 
   var penalty: Penalty = 0, suspects = Set<Window>(), steps = 0
   for limit, tally in tallies {
-    invariant penalty == tallies[..limit].sum(done => done.penalty)
     invariant 0 <= penalty <= limit * max_penalty
-    invariant steps >= 0 and are_windows(suspects, tallies)
     invariant every done in 0..limit { has_crowded(suspects, done, tallies[done]) }
 
     penalty += tally.penalty
@@ -154,7 +150,6 @@ fn Search.descend(edit self, max_steps: Size) {
   var since_gain = 0
   while @should_go_on(max_steps) {
     decreases max_steps - @steps
-    invariant 0 <= since_gain <= @steps - old @steps
     invariant @steps >= old @steps + steps_per_pick * Search.pick_move.calls.size
 
     before = @penalty
@@ -267,7 +262,6 @@ fn Search.is_no_worse(edit self, move: Move) -> Bool {
   // `unseen` is the most that the limits not yet looked at could win back.
   var change: Penalty = 0, unseen = @touched.sum(limit => @tallies[limit].penalty)
   for done, limit in @touched {
-    invariant @steps >= old @steps
     invariant change.abs() <= done * max_penalty
     invariant -done * max_penalty <= unseen <= @touched.size * max_penalty
 

@@ -54,8 +54,7 @@ pub fn Tally.new(limit: Limit, tail: [Traits], has_trait: [Bool]) -> Tally {
     running.push(u32(max(seen - extra, 0)))
   }
 
-  for at, has in has_trait {
-    invariant running.size == lead.size + at + 1 and running[lead.size] <= limit.at_most
+  for has in has_trait {
     invariant are_running_counts(running)
 
     running.push(running[running.size - 1] + u32(Int(has)))
@@ -179,7 +178,6 @@ pub fn Tally.apply(edit self, move: Move) {
   }
 
   prove every end in 0..moved.size { @running[end] == moved[end] }
-  prove @running == moved
   @penalty += change
 }
 
@@ -193,13 +191,7 @@ fn swap_ends(edit counts: [u32]) {
 
   last = counts.size - 1
   (leaving, arriving) = (counts[1] - counts[0], counts[last] - counts[last - 1])
-  for at in 1..last {
-    invariant every end in 0..counts.size {
-      counts[end] == (old counts)[end] + if 0 < end < at { Int(arriving) - leaving } else { 0 }
-    }
-
-    counts[at] = counts[at] - leaving + arriving
-  }
+  for at in 1..last { counts[at] = counts[at] - leaving + arriving }
 }
 
 // Updates a stretch's running counts for a reversal of its items.
@@ -213,13 +205,7 @@ fn turn_around(edit counts: [u32]) {
   last = counts.size - 1
   (before, after) = (counts[0], counts[last])
   counts[1..last].reverse()
-  for at in 1..last {
-    invariant counts[0] == before and counts[last] == after
-    invariant every end in 1..at { counts[end] == before + after - (old counts)[last - end] }
-    invariant every end in at..last { counts[end] == (old counts)[last - end] }
-
-    counts[at] = before + (after - counts[at])
-  }
+  for at in 1..last { counts[at] = before + (after - counts[at]) }
 }
 
 // What `running[end]` would be after a move, for an `end` that lies between its two places.
@@ -265,11 +251,6 @@ pub spec fn Tally.is_over(self, start: Int) -> Bool {
 
 pub proof fn penalty_means_crowding(tally: Tally) {
   claim (tally.penalty > 0) == any start in 0..tally.window_count() { tally.is_over(start) }
-
-  costs = penalties(tally.running, tally.width, tally.at_most)
-  prove every start, cost in costs { cost >= 0 and (cost > 0) == tally.is_over(start) }
-  prove (costs.sum() > 0) == any cost in costs { cost > 0 }
-  prove every start in 0..tally.window_count() { tally.is_over(start) == (costs[start] > 0) }
 }
 
 // Whether a move can change a window's count.
