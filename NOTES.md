@@ -10,8 +10,11 @@
 2. The listed violations are exactly the ones that I'd find by recounting, including windows that reach into the previous tail.
 3. If no violation is listed, no stretch of the line that ends in my batch is too crowded.
 4. If one trait is too common to fit, I'm told so before any search.
-5. I'm never told that a trait is too common when some order would fit.
+5. I'm never told that a trait is too common when some order would fit, or just because the tail was already crowded.
 6. The same input gives the same order.
+7. A failure tells me the truth: the trait that has no limit, or each trait that's too common, with its count and room.
+8. Every call ends, and the repairs start no move once `max_steps` are used.
+9. No input makes a call panic, short of 2^32 items or more than 2^30 limits.
 
 ## Other rules
 - A trait that's listed twice on an item counts once.

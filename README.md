@@ -42,7 +42,7 @@ Each fails with `NoLimit` if an item or the tail has a trait that no limit names
 ## The search
 It groups identical items, places the tightest traits first, and repairs crowded windows by swaps and reversals. Identical items keep their given order. It aims only to meet the limits, so a trait with room to spare tends to come early.
 
-**Always look at `plan.violations`.** Traits that each fit alone may not fit together, and on a very tight batch the search may miss an order that exists. It stops when nothing is left to mend, or after `Options { max_steps }`, which by default is a few seconds' worth at most. Raise that, or try another `seed`, to search harder.
+**Always look at `plan.violations`.** Traits that each fit alone may not fit together, and on a very tight batch the search may miss an order that exists. It stops when nothing is left to mend, or after `Options { max_steps }`, which by default is a few seconds' worth at most. Raise that, or try another `seed`, to search harder. The repairs begin by looking at every window, which takes about one step for each item and limit, so a smaller `max_steps` leaves the first pass's order as it is.
 
 The first pass isn't counted in those steps. Its time grows with the items times the sum of the groups and the limits, and memory is about 4 bytes for each item and limit. On one core, 100,000 cars with 5 options took 0.2 s, 10,000 songs by 1,000 artists took 0.5 s, and 100,000 such songs took 11 s and 570 MB.
 
@@ -51,11 +51,21 @@ For every call that returns or fails:
 - The order holds each item exactly once.
 - The violations are exactly those found by counting each window afresh, including windows that reach into the tail.
 - None is listed exactly when no stretch that ends in the batch, and is at most `in_any` long, has more than `at_most` of the trait.
-- A trait is called too common only if no order of the batch fits, and `arrange` doesn't search when it says so.
-- A call fails with `NoLimit` exactly when some trait has no limit.
+- A call fails with `NoLimit` exactly when some trait has no limit, and the name in it is such a trait.
+- Otherwise `arrange` fails with `TooCommon` exactly when some trait is too common, as "Windows" defines that, so what the tail is over by alone never causes it. It doesn't search then, and no order of the batch would fit.
+- `TooCommon` and `shortages` list each trait that's too common, once, and no other. Its `count` is how many of the batch's items have it. Its `room` is exact: in a batch of that size, the trait is too common just when more than `room` items have it.
+
+For every call:
+- It ends.
+- It doesn't panic, except that `arrange` and `arrange_anyway` do on 2^32 or more items, tail included, or more than 2^30 limits. That's the one `panic` that `stet add` mentions.
+- The repairs start no move once `max_steps` are used, and each move uses at least 20.
+- It uses no clock, no outside randomness and no other port, so the same input gives the same plan. The compiler checks that.
+
+The proofs don't cover running out of memory, and they take the claims of Stet's own libraries as given. The few that std marks `assumed`, such as that a sort only asks for the keys of its own items, aren't proved anywhere.
 
 ## What's only tested
-- That every trait that's too common is reported, with its exact room. That's compared with trying every choice of places, on small batches.
 - How good the order is. Small batches are compared with trying every order, and large ones are made from lines that are known to fit.
-- That the same input gives the same plan, and that identical items keep their order.
-- That calls end, and don't panic. The search's indexes and sums are checked as it runs.
+- That the repairs stop early just when nothing is left to mend. It's proved that they go on until their steps are used or their own window counts show no crowding. That those counts match the real line is only tested. The listed violations don't depend on them.
+- That steps stand for time. Each part of a move is checked to be charged, and a million items that can't fit are run against the clock.
+- That identical items keep their order, and that shortages come in the order of the limits.
+- The wording of violations and failures.
