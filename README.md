@@ -57,7 +57,7 @@ For every call that returns or fails:
 
 For every call:
 - It ends.
-- It doesn't panic, except that `arrange` and `arrange_anyway` do on 2^32 or more items, tail included, or more than 2^30 limits. That's the one `panic` that `stet add` mentions.
+- It doesn't panic, except that `arrange` and `arrange_anyway` do on 2^32 or more items, tail included, or more than 2^30 limits. That's the one `panic` that `stet add` mentions. Your release will still count some 50 run-time checks in the package, which are compiled in although they're proved never to fail.
 - The repairs start no move once `max_steps` are used, and each move uses at least 20.
 - It uses no clock, no outside randomness and no other port, so the same input gives the same plan. The compiler checks that.
 
