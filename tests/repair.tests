@@ -1,4 +1,4 @@
-import spacing { Options, Traits, arrange, arrange_anyway }
+import spacing { Options, Traits, arrange, arrange_anyway, violations }
 import ./helpers { batch, expect_honest, limit }
 
 const car_limits = [
@@ -60,4 +60,22 @@ test "a trait that's too common is spread out, and not piled at the end" {
   items = batch("a ".repeat(12) + "- ".repeat(12))
   plan = arrange_anyway(items, [limit("a", 1, 4)], options: Options { max_steps: 200_000 })
   expect plan.violations.all(window => window.count == 2)
+}
+
+test "a batch that already fits isn't made crowded" {
+  // It's so tight that the search doesn't find a way to fit it from scratch.
+  items = batch("bcdef acg ae bcd cfg eg abd - aefg bcdg ce a")
+    + batch("bdfg aceg c bde acfg cg abe cd cefg a bcg acde")
+  limits = [
+    limit("a", 2, 5),
+    limit("b", 1, 3),
+    limit("c", 2, 3),
+    limit("d", 1, 3),
+    limit("e", 2, 5),
+    limit("f", 1, 4),
+    limit("g", 2, 4),
+  ]
+
+  expect violations(items, limits) == []
+  expect arrange(items, limits).violations == []
 }
