@@ -1,4 +1,5 @@
-// Nothing promises the best order, but a batch of a few items should get it.
+// Nothing promises the best order, but a batch of a few items should get it, and no batch should
+// get a worse one than it came in.
 
 import spacing { Limit, Options, Traits, Violation, arrange_anyway }
 import ./helpers { Flags, Ratios, batch, items_of, limit, limits_of, plain_violations }
@@ -52,4 +53,24 @@ test "it gets out of an order that no swap or reversal improves" {
     [limit("a", 1, 3), limit("b", 1, 3), limit("c", 2, 3)],
     batch("a ac"),
   )
+}
+
+type Steps = Int where 0 <= it <= 2_000
+
+test "a plan is never worse than the given order, however short the search" (
+  flags: List<Flags>,
+  ratios: Ratios,
+  tail_flags: List<Flags>,
+  max_steps: Steps,
+  seed: Int,
+) {
+  (limits, tail) = (limits_of(ratios), items_of(tail_flags))
+
+  // A longer search makes the order that's given hard to beat.
+  unplanned = items_of(flags)
+  earlier = arrange_anyway(unplanned, limits, tail, Options { max_steps: 20_000 })
+  for items in [unplanned, earlier.order.map(item => unplanned[item])] {
+    plan = arrange_anyway(items, limits, tail, Options { seed, max_steps })
+    expect penalty(plan.violations, tail) <= penalty(plain_violations(items, limits, tail), tail)
+  }
 }
