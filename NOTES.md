@@ -15,6 +15,7 @@
 7. A failure tells me the truth: the trait that has no limit, or each trait that's too common, with its count and room.
 8. Every call ends, and the repairs start no move once `max_steps` are used.
 9. No input makes a call panic, short of 2^32 items or more than 2^30 limits.
+10. A plan is never more crowded than the order that I gave. If my order fits, so does the plan.
 
 ## Other rules
 - A trait that's listed twice on an item counts once.

@@ -40,6 +40,25 @@ pub fn group(items: [Traits], limits: [Limit]) -> List<Group> {
   members_by_limits.map((applying, members) => Group { limits: applying, members })
 }
 
+// The group of each item, in the order that the items were given.
+pub fn given_sequence(groups: [Group]) -> List<Size> {
+  claim is_sequence_of(result, groups)
+
+  var items = List<(Size, Size)>()
+  for at, group in groups {
+    invariant items.size == item_count(groups[..at]) and items.all(item => item.1 < at)
+    invariant every other in 0..groups.size {
+      items.count(item => item.1 == other)
+        == if other < at { groups[other].members.size } else { 0 }
+    }
+
+    items.append(group.members.map(member => (member, at)))
+  }
+
+  items.sort_by_int(item => item.0)
+  items.map(item => item.1)
+}
+
 // Turns a sequence of groups into an order of the `size` items. A group's members fill its places
 // in the order that they were given.
 pub fn order_of(sequence: [Size], groups: [Group], size: Size) -> List<Size> {

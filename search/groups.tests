@@ -13,3 +13,5 @@ test "items are grouped by the limits that apply, however their traits are liste
 test "a group's members fill its places in their given order" {
   expect order_of([1, 0, 0, 1], group(items, rules), 4) == [1, 0, 2, 3]
 }
+
+expect given_sequence(group(items, rules)) == [0, 1, 0, 1]

@@ -6,7 +6,7 @@ must not panic
 
 import random
 import ../limits { Limit, Traits }
-import ./groups { Group, are_groups, few_limits_apply, is_sequence_of }
+import ./groups { Group, are_groups, few_limits_apply, given_sequence, is_sequence_of }
 import ./sizes { max_limits, max_places }
 import ./tally { Move, MoveKind, Penalty, Starts, Tally, max_penalty, penalty_means_crowding }
 
@@ -49,7 +49,8 @@ type Search {
   claim are_windows(@suspects, @tallies)
   claim every limit, tally in @tallies { has_crowded(@suspects, limit, tally) }
 
-// Returns the best sequence that it finds. It stops when nothing is crowded, or after `max_steps`.
+// Returns the best sequence that it finds. It starts from `sequence`, or from the items' given
+// order if that's less crowded. It stops when nothing is crowded, or after `max_steps`.
 pub fn repair(
   take sequence: List<Size>,
   groups: [Group],
@@ -65,8 +66,59 @@ pub fn repair(
 
   if groups.size < 2 { return sequence }
 
-  var search = Search.new(sequence, groups, limits, tail, seed)
+  penalty = penalty_of(sequence, groups, limits, tail)
+  if penalty == 0 { return sequence }
+
+  as_given = given_sequence(groups)
+  start = if penalty_of(as_given, groups, limits, tail) < penalty { as_given } else { sequence }
+  var search = Search.new(start, groups, limits, tail, seed)
   search.run(max_steps)
+}
+
+// Unlike a search, this holds only one limit's counts at a time.
+fn penalty_of(sequence: [Size], groups: [Group], limits: [Limit], tail: [Traits]) -> Penalty {
+  proved require can_search(sequence, groups, limits, tail) and groups.size >= 2
+
+  var penalty: Penalty = 0
+  for limit, places in places_by_limit(sequence, groups, limits.size) {
+    invariant 0 <= penalty <= limit * max_penalty
+
+    penalty += new_tally(limits[limit], tail, places, sequence.size).penalty
+  }
+
+  penalty
+}
+
+// For each limit, the places that have its trait.
+fn places_by_limit(sequence: [Size], groups: [Group], limit_count: Size) -> List<List<Size>> {
+  proved require are_groups(groups, sequence.size, limit_count), is_sequence_of(sequence, groups)
+  claim result.size == limit_count
+  claim result.all(places => places.all(place => place < sequence.size))
+
+  var places_with = List.filled(limit_count, List<Size>())
+  for place, group in sequence {
+    invariant places_with.size == limit_count
+    invariant places_with.all(places => places.all(other => other < sequence.size))
+
+    for limit in groups[group].limits {
+      invariant places_with.size == limit_count
+      invariant places_with.all(places => places.all(other => other < sequence.size))
+
+      places_with[limit].push(place)
+    }
+  }
+
+  places_with
+}
+
+fn new_tally(limit: Limit, tail: [Traits], places: [Size], batch_size: Size) -> Tally {
+  proved require 0 < batch_size <= max_places - tail.size, places.all(place => place < batch_size)
+  claim result.batch_size() == batch_size
+
+  var has_trait = List.filled(batch_size, false)
+  for place in places { has_trait[place] = true }
+
+  Tally.new(limit, tail, has_trait)
 }
 
 fn Search.run(edit self, max_steps: Size) -> List<Size> {
@@ -109,24 +161,11 @@ fn Search.new(
     few_limits_apply(group.limits, limits.size)
   }
 
-  var places_with = List.filled(limits.size, List<Size>())
-  for place, group in sequence {
-    invariant places_with.size == limits.size
-    invariant places_with.all(places => places.all(other => other < sequence.size))
-
-    for limit in groups[group].limits {
-      invariant places_with.size == limits.size
-      invariant places_with.all(places => places.all(other => other < sequence.size))
-
-      places_with[limit].push(place)
-    }
-  }
-
-  tallies = List.filled_by(limits.size, limit => {
-    var has_trait = List.filled(sequence.size, false)
-    for place in places_with[limit] { has_trait[place] = true }
-    Tally.new(limits[limit], tail, has_trait)
-  })
+  places_with = places_by_limit(sequence, groups, limits.size)
+  tallies = List.filled_by(
+    limits.size,
+    limit => new_tally(limits[limit], tail, places_with[limit], sequence.size),
+  )
 
   var penalty: Penalty = 0, suspects = Set<Window>(), steps = 0
   for limit, tally in tallies {
