@@ -29,4 +29,5 @@ fn check(title: Str, items: [Traits], limits: [Limit], tail: [Traits]) {
 
 fn main() {
   check("500 songs, and limits for 200,000 artists", songs(500, 300), limits_for(200_000), [])
+  check("50,000 songs, and the same limits", songs(50_000, 30), limits_for(200_000), [])
 }

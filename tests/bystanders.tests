@@ -1,0 +1,30 @@
+// What has no bearing on a batch mustn't change its plan, even by using up the search's steps.
+// test/bystanders.stet checks that it takes little time.
+
+import spacing { Options, arrange_anyway, shortages }
+import ./helpers { Flags, Ratio, Ratios, expect_honest, items_of, limit, limits_of }
+
+type Steps = Int where 0 <= it <= 2_000
+
+test "limits that none of the batch's items come under don't change the order" (
+  flags: List<Flags>,
+  ratios: Ratios,
+  tail_flags: List<Flags>,
+  unused: List<Ratio>,
+  max_steps: Steps,
+  seed: Int,
+) {
+  (items, limits, tail) = (items_of(flags), limits_of(ratios), items_of(tail_flags))
+
+  // The trait x is only in the tail, and y is nowhere.
+  marked_tail = tail.map(item => item + ["x"])
+  more_limits = unused.map(ratio => limit("y", ratio.at_most, ratio.at_most + ratio.slack + 1))
+    + limits
+    + [limit("x", 1, 3)]
+
+  options = Options { seed, max_steps }
+  plan = arrange_anyway(items, more_limits, marked_tail, options)
+  expect_honest(plan, items, more_limits, marked_tail)
+  expect plan.order == arrange_anyway(items, limits, tail, options).order
+  expect shortages(items, more_limits, marked_tail) == shortages(items, limits, tail)
+}
