@@ -1,9 +1,9 @@
-// Finds the windows that are over their limits. It shares no code with the search, so a mistake
+// Finds the windows that are over their limits. It uses none of the search's counts, so a mistake
 // there can't reach the report.
 
 must not panic
 
-import ./limits { Limit, Traits }
+import ./limits { Limit, Traits, trait_names }
 
 // The places `start..end` hold `count` items with the limit's trait, which is too many. The batch's
 // first place is 0, and the tail's last is -1.
@@ -21,8 +21,15 @@ pub fn violations(line: [Traits], tail_size: Size, limits: [Limit]) -> List<Viol
   claim result == recounted(line, tail_size, limits)
   claim result.is_empty() == every limit in limits { keeps_limit(line, tail_size, limit) }
 
+  in_line = trait_names(line)
   var found = List<Violation>()
-  for limit in limits { found.append(violations_of(line, tail_size, limit)) }
+  for limit in limits {
+    if in_line.has(limit.name) {
+      found.append(violations_of(line, tail_size, limit))
+    } else {
+      proof absent_is_clear(line, tail_size, limit, line.size)
+    }
+  }
 
   found
 }
@@ -110,4 +117,13 @@ proof fn part_holds_no_more(line: [Traits], name: Text, start: Int, end: Int) {
       count_with_trait(line, name, from, to) <= count_with_trait(line, name, start, end)
     }
   }
+}
+
+proof fn absent_is_clear(line: [Traits], tail_size: Size, limit: Limit, end: Int) {
+  require not line.any(item => item.has(limit.name))
+  decreases max(end, 0)
+  claim recounted_up_to(line, tail_size, limit, end) == []
+  claim keeps_limit(line, tail_size, limit)
+
+  if end > 0 { absent_is_clear(line, tail_size, limit, end - 1) }
 }

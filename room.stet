@@ -4,7 +4,7 @@ part proofs/room
 
 must not panic
 
-import ./limits { Limit, Traits }
+import ./limits { Limit, Traits, trait_names }
 import ./recount { count_with_trait }
 
 // `count` of the batch's items have the trait, and its limits leave `room` for fewer than that.
@@ -17,24 +17,32 @@ Shortage is Shown {
 pub fn shortages(items: [Traits], limits: [Limit], tail: [Traits]) -> List<Shortage> {
   claim are_shortages(result, items, limits, tail)
 
-  var found = List<Shortage>(), seen = Set<Text>()
-  for limit in limits {
-    invariant every name: Text {
-      found.count(shortage => shortage.name == name)
-        == Int(seen.has(name) and is_too_common(name, items, limits, tail))
+  in_batch = trait_names(items)
+  limits_by_name = limits.group_by(limit => limit.name)
+  var found = List<Shortage>()
+  for name, own_limits in limits_by_name {
+    invariant every other: Text {
+      found.count(shortage => shortage.name == other) == Int(
+        limits_by_name.has(other)
+          and not _rest.has(other)
+          and is_too_common(other, items, limits, tail)
+      )
     }
 
-    name = limit.name
-    if seen.has(name) { continue }
-    seen.add(name)
+    if not in_batch.has(name) {
+      prove is_spaced(name, items, limits, tail)
+      continue
+    }
+
     count = items.count(item => item.has(name))
-    room = room_for(name, items.size, limits, tail)
+    room = room_for(name, items.size, own_limits, tail)
+    proof only_own_limits_matter(room, name, items.size, own_limits, limits, tail)
     if count > room { found.push(Shortage { name, count, room }) }
   }
 
   // A trait with no limit is spaced in the order that the items already have.
   prove every name: Text {
-    if not seen.has(name) { not is_too_common(name, items, limits, tail) }
+    if not limits_by_name.has(name) { not is_too_common(name, items, limits, tail) }
   }
 
   found
@@ -43,9 +51,8 @@ pub fn shortages(items: [Traits], limits: [Limit], tail: [Traits]) -> List<Short
 // How many items with a trait can go in `size` places, without any of them being in a crowded
 // window. Putting each as early as its limits allow leaves the most room for the rest.
 fn room_for(name: Text, size: Size, limits: [Limit], tail: [Traits]) -> Int {
+  proved require limits.all(limit => limit.name == name)
   claim is_room(result, name, size, limits, tail)
-
-  own_limits = limits.filter(limit => limit.name == name)
 
   // most[end] is how many of the line's first `end` places have the trait.
   var most = running_counts(tail, name)
@@ -54,8 +61,7 @@ fn room_for(name: Text, size: Size, limits: [Limit], tail: [Traits]) -> Int {
     invariant most.size == end and is_earliest(most, name, limits, tail)
     invariant every at, count in most { 0 <= count <= at }
 
-    is_full =
-      own_limits.any(limit => most[end - 1] - most[max(end - limit.in_any, 0)] >= limit.at_most)
+    is_full = limits.any(limit => most[end - 1] - most[max(end - limit.in_any, 0)] >= limit.at_most)
     most.push(most[end - 1] + Int(not is_full))
   }
 

@@ -152,8 +152,10 @@ fn search(items: [Traits], limits: [Limit], tail: [Traits], options: Options) ->
 
   if tail.size + items.size > max_places or limits.size > max_limits { too_large() }
 
-  // A limit that no window can break would only split groups.
-  binding = limits.filter(limit => limit.at_most < limit.in_any)
+  // A limit that no window can break would only split groups, and one that no item comes under
+  // would only use up steps.
+  in_batch = words.trait_names(items)
+  binding = limits.filter(limit => limit.at_most < limit.in_any and in_batch.has(limit.name))
   grouped = groups.group(items, binding)
   first = greedy.first_sequence(grouped, binding, tail)
   max_steps = options.max_steps else min(items.size * default_steps_per_item, most_default_steps)

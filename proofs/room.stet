@@ -217,3 +217,26 @@ proof fn follower_has_no_more(
     follower_has_no_more(most, name, batch, limits, tail, start, end - 1)
   }
 }
+
+// A trait's room can be worked out from just what bears on it.
+
+proof fn only_own_limits_matter(
+  room: Int,
+  name: Text,
+  size: Int,
+  own: [Limit],
+  limits: [Limit],
+  tail: [Traits],
+) {
+  require own == limits.filter(limit => limit.name == name)
+  require is_room(room, name, size, own, tail)
+  claim is_room(room, name, size, limits, tail)
+
+  prove every batch: [Traits] {
+    is_spaced(name, batch, own, tail) == is_spaced(name, batch, limits, tail)
+  }
+
+  prove every items: [Traits] {
+    is_too_common(name, items, own, tail) == is_too_common(name, items, limits, tail)
+  }
+}
