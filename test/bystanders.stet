@@ -30,4 +30,10 @@ fn check(title: Str, items: [Traits], limits: [Limit], tail: [Traits]) {
 fn main() {
   check("500 songs, and limits for 200,000 artists", songs(500, 300), limits_for(200_000), [])
   check("50,000 songs, and the same limits", songs(50_000, 30), limits_for(200_000), [])
+  check(
+    "2,000 songs after a million others",
+    songs(2_000, 2_000),
+    limits_for(2_000),
+    songs(1_000_000, 2_000),
+  )
 }
