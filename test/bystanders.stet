@@ -1,7 +1,7 @@
-// Plans a small batch among much that has no bearing on it, and checks that this costs little. Each
-// call takes well under a second, unless it does its work for all that it's given.
+// Plans batches among much that has no bearing on them, and checks that this costs little. Each
+// call takes a second or so at most, unless it does its work for all that it's given.
 
-import spacing { Limit, Traits, arrange }
+import spacing { Limit, Options, Traits, arrange, arrange_anyway, violations }
 
 const time_allowed = 10s
 
@@ -15,16 +15,33 @@ fn songs(size: Size, artists: Size) -> List<Traits> {
   List.filled_by(size, at => ["artist {at % artists}"])
 }
 
-fn check(title: Str, items: [Traits], limits: [Limit], tail: [Traits]) {
+fn timed<E>(title: Str, call: fn() fails E) {
   start = Clock.monotonic()
-  plan = arrange(items, limits, tail)
+  call()
   taken = Clock.monotonic() - start
-  Console.print("{title}: {plan.violations.size} violations, in {taken.ms()} ms")
-
-  if not plan.violations.is_empty() { panic("it didn't find an order that fits") }
+  Console.print("{title}: {taken.ms()} ms")
   if taken > time_allowed {
     panic("it spent its time on what has no bearing on the batch")
   }
+}
+
+fn check(title: Str, items: [Traits], limits: [Limit], tail: [Traits]) {
+  timed("{title}, recounted", () => {
+    if not violations(items, limits, tail).is_empty() { panic("the songs were meant to fit") }
+  })
+
+  timed("{title}, arranged", () => {
+    if not arrange(items, limits, tail).violations.is_empty() {
+      panic("it found no order that fits")
+    }
+  })
+
+  // Banning an artist leaves something to repair.
+  with_ban = limits + [Limit { name: "artist 0", at_most: 0, in_any: 1 }]
+  timed("{title}, repaired", () => {
+    plan = arrange_anyway(items, with_ban, tail, Options { max_steps: 10_000_000 })
+    if plan.violations.is_empty() { panic("the batch was meant to be hopeless") }
+  })
 }
 
 fn main() {

@@ -28,3 +28,22 @@ test "limits that none of the batch's items come under don't change the order" (
   expect plan.order == arrange_anyway(items, limits, tail, options).order
   expect shortages(items, more_limits, marked_tail) == shortages(items, limits, tail)
 }
+
+test "the part of the tail that no window reaches doesn't change the plan" (
+  flags: List<Flags>,
+  ratios: Ratios,
+  tail_flags: List<Flags>,
+  history_flags: List<Flags>,
+  max_steps: Steps,
+) {
+  (items, limits) = (items_of(flags), limits_of(ratios))
+  whole = items_of(history_flags + tail_flags)
+  reach = limits.map(rule => rule.in_any - 1).max() else 0
+  near = whole.last_items(reach)
+
+  options = Options { max_steps }
+  plan = arrange_anyway(items, limits, whole, options)
+  expect_honest(plan, items, limits, whole)
+  expect plan == arrange_anyway(items, limits, near, options)
+  expect shortages(items, limits, whole) == shortages(items, limits, near)
+}
