@@ -40,16 +40,19 @@ fn violations_of(line: [Traits], tail_size: Size, limit: Limit) -> List<Violatio
   claim result.is_empty() == keeps_limit(line, tail_size, limit)
 
   width = min(limit.in_any, line.size)
+
+  // No window that reaches the batch starts before this.
+  first = max(tail_size - width, 0)
   var found = List<Violation>(), count = 0
-  for at, item in line {
-    invariant count == count_with_trait(line, limit.name, max(at - width, 0), at)
+  for at in first..line.size {
+    invariant count == count_with_trait(line, limit.name, max(at - width, first), at)
     invariant found == recounted_up_to(line, tail_size, limit, at)
     invariant found.is_empty() == every end in max(width, tail_size + 1)..at + 1 {
       count_with_trait(line, limit.name, end - width, end) <= limit.at_most
     }
 
-    if item.has(limit.name) { count += 1 }
-    if at >= width and line[at - width].has(limit.name) { count -= 1 }
+    if line[at].has(limit.name) { count += 1 }
+    if at - width >= first and line[at - width].has(limit.name) { count -= 1 }
     end = at + 1
     if end >= width and end > tail_size and count > limit.at_most {
       found.push(Violation { limit, start: end - width - tail_size, end: end - tail_size, count })

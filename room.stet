@@ -35,7 +35,9 @@ pub fn shortages(items: [Traits], limits: [Limit], tail: [Traits]) -> List<Short
     }
 
     count = items.count(item => item.has(name))
-    room = room_for(name, items.size, own_limits, tail)
+    near = within_reach(tail, own_limits)
+    room = room_for(name, items.size, own_limits, near)
+    proof only_near_tail_matters(room, name, items.size, own_limits, tail, tail.size - near.size)
     proof only_own_limits_matter(room, name, items.size, own_limits, limits, tail)
     if count > room { found.push(Shortage { name, count, room }) }
   }
@@ -46,6 +48,15 @@ pub fn shortages(items: [Traits], limits: [Limit], tail: [Traits]) -> List<Short
   }
 
   found
+}
+
+// The end of the tail that can share one of these limits' windows with the batch.
+fn within_reach(tail: [Traits], limits: [Limit]) -> [Traits] {
+  claim result.size <= tail.size and result == tail[tail.size - result.size..]
+  claim result.size == tail.size or every limit in limits { limit.in_any <= result.size + 1 }
+
+  widest = limits.map(limit => limit.in_any).max() else 1
+  tail.last_items(widest - 1)
 }
 
 // How many items with a trait can go in `size` places, without any of them being in a crowded

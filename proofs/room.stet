@@ -240,3 +240,57 @@ proof fn only_own_limits_matter(
     is_too_common(name, items, own, tail) == is_too_common(name, items, limits, tail)
   }
 }
+
+proof fn only_near_tail_matters(
+  room: Int,
+  name: Text,
+  size: Int,
+  limits: [Limit],
+  tail: [Traits],
+  skipped: Int,
+) {
+  require 0 <= skipped <= tail.size
+  require skipped == 0 or every limit in limits { limit.in_any <= tail.size - skipped + 1 }
+  require is_room(room, name, size, limits, tail[skipped..])
+  claim is_room(room, name, size, limits, tail)
+
+  near = tail[skipped..]
+  prove every batch: [Traits] {
+    is_spaced(name, batch, limits, near) == is_spaced(name, batch, limits, tail)
+  } by {
+    prove (tail + batch)[skipped..] == near + batch
+    prove every limit in limits {
+      every at in 0..batch.size {
+        is_clear(near + batch, near.size + at, limit)
+          == is_clear(tail + batch, tail.size + at, limit)
+      }
+    } by {
+      clear_without_start(tail + batch, tail.size + at, limit, skipped)
+    }
+  }
+
+  prove every items: [Traits] {
+    is_too_common(name, items, limits, near) == is_too_common(name, items, limits, tail)
+  }
+}
+
+proof fn clear_without_start(line: [Traits], place: Int, limit: Limit, skipped: Int) {
+  require 0 <= skipped <= place < line.size
+  require skipped == 0 or skipped <= place + 1 - limit.in_any
+  claim is_clear(line[skipped..], place - skipped, limit) == is_clear(line, place, limit)
+
+  rest = line[skipped..]
+  prove every end in skipped..line.size + 1 {
+    every start in skipped..end + 1 {
+      count_with_trait(line, limit.name, start, end)
+        == count_with_trait(rest, limit.name, start - skipped, end - skipped)
+    }
+  }
+
+  prove every end in 0..rest.size + 1 {
+    every start in 0..end + 1 {
+      count_with_trait(rest, limit.name, start, end)
+        == count_with_trait(line, limit.name, start + skipped, end + skipped)
+    }
+  }
+}

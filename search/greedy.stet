@@ -120,9 +120,10 @@ fn Score.beats(self, other: Score) -> Bool {
 fn Progress.new(limit: Limit, tail: [Traits]) -> Progress {
   claim result.recent.size <= tail.size and result.left == 0
 
+  lead = tail.last_items(limit.in_any - 1)
   var recent = Deque<Int>()
-  for at, item in tail {
-    if item.has(limit.name) { recent.push_back(at - tail.size) }
+  for at, item in lead {
+    if item.has(limit.name) { recent.push_back(at - lead.size) }
   }
 
   Progress { limit, recent, left: 0 }
