@@ -80,3 +80,23 @@ test "each part of a move is charged for its work" {
   search.apply(move)
   expect search.steps == 50 + 50 + 403  // The counts, the sequence and the windows that changed.
 }
+
+// Measured on large batches: a set's insert takes at least as long as looking at this many windows.
+const windows_per_insert = 6
+
+test "the steps cover the time that it takes to remember crowded windows" (
+  picks: List<Model>,
+  seed: Int,
+) {
+  grouped = group((picks + [0, 3]).map(model => models[model]), rules)
+  var search = Search.new(given_sequence(grouped), grouped, rules, [], seed)
+  expect search.steps >= windows_per_insert * search.suspects.size
+  for _ in 0..30 {
+    if search.penalty == 0 { break }
+    move = search.pick_move()
+    search.find_touched(move)
+    (steps, suspects) = (search.steps, search.suspects.size)
+    search.apply(move)
+    expect search.steps - steps >= windows_per_insert * (search.suspects.size - suspects)
+  }
+}
