@@ -44,7 +44,7 @@ It groups identical items, places the tightest traits first, and repairs crowded
 
 If the items are less crowded as you gave them than after the first pass, the repairs start from your order. So a batch that fits as it's given gets a plan that fits, and planning again never makes things worse. Crowding is the sum of the squares of what the batch puts each window over by, so a plan may list more windows than your order had, if they're less far over.
 
-**Always look at `plan.violations`.** Traits that each fit alone may not fit together, and on a very tight batch the search may miss an order that exists. It stops when nothing is left to mend, or after `Options { max_steps }`, which by default is a few seconds' worth at most. Raise that, or try another `seed`, to search harder. The repairs begin by looking at every window, which takes about one step for each item and limit, so a smaller `max_steps` repairs nothing.
+**Always look at `plan.violations`.** Traits that each fit alone may not fit together, and on a very tight batch the search may miss an order that exists. It stops when nothing is left to mend, or after `Options { max_steps }`, which by default is a few seconds' worth at most. Raise that, or try another `seed`, to search harder. The repairs begin by looking at every window, which takes about one step for each item and limit, and 8 more for each window that's crowded, so a smaller `max_steps` repairs nothing.
 
 The first pass isn't counted in those steps. Its time grows with the items times the sum of the groups and the limits, and repairs, if any are needed, take about 4 bytes for each item and limit. On one core, 100,000 cars with 5 options took 0.2 s, 10,000 songs by 1,000 artists took 0.5 s, and 100,000 such songs took 11 s and 570 MB.
 

@@ -19,6 +19,9 @@ const moves_per_shake = 3
 // Choosing a move takes about as long as looking at this many windows.
 const steps_per_pick = 20
 
+// Adding a window to a large set of suspects takes about as long as looking at this many.
+const steps_per_suspect = 8
+
 // Shifting counts is vectorized, so this many take as long as one window.
 const counts_per_step = 8
 
@@ -373,7 +376,10 @@ fn note_crowded(
             and tally.is_over(window.start)))
     }
 
-    if tally.is_crowded(start) { suspects.add(Window { limit, start }) }
+    if tally.is_crowded(start) {
+      spend(edit steps, steps_per_suspect)
+      suspects.add(Window { limit, start })
+    }
   }
 }
 

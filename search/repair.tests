@@ -57,7 +57,8 @@ test "a hopeless search uses all its steps, and at most one move more" (
   if max_steps <= to_set_up {
     expect search.steps == to_set_up
   } else {
-    expect max_steps <= search.steps < max_steps + 2 * steps_per_pick
+    // The last move may find all three of the line's windows crowded.
+    expect max_steps <= search.steps < max_steps + 2 * steps_per_pick + 3 * steps_per_suspect
   }
 }
 
@@ -65,7 +66,7 @@ test "each part of a move is charged for its work" {
   wide = [Limit { name: "a", at_most: 1, in_any: 100 }, Limit { name: "b", at_most: 1, in_any: 2 }]
   grouped = group(List.filled(3, models[1]) + List.filled(797, models[0]), wide)
   var search = Search.new(List<Size>.filled(3, 0) + List<Size>.filled(797, 1), grouped, wide, [], 0)
-  expect search.steps == 701 + 799  // Each limit's windows.
+  expect search.steps == 701 + 799 + 2 * 8  // Each limit's windows, and the two that are crowded.
 
   search.steps = 0
   move = Move { kind: :reversal, first: 2, last: 402 }
@@ -78,7 +79,9 @@ test "each part of a move is charged for its work" {
 
   search.steps = 0
   search.apply(move)
-  expect search.steps == 50 + 50 + 403  // The counts, the sequence and the windows that changed.
+
+  // The counts, the sequence, the windows that changed and the one of those that's still crowded.
+  expect search.steps == 50 + 50 + 403 + 8
 }
 
 // Measured on large batches: a set's insert takes at least as long as looking at this many windows.
