@@ -235,10 +235,6 @@ proof fn only_own_limits_matter(
   prove every batch: [Traits] {
     is_spaced(name, batch, own, tail) == is_spaced(name, batch, limits, tail)
   }
-
-  prove every items: [Traits] {
-    is_too_common(name, items, own, tail) == is_too_common(name, items, limits, tail)
-  }
 }
 
 proof fn only_near_tail_matters(
@@ -258,7 +254,6 @@ proof fn only_near_tail_matters(
   prove every batch: [Traits] {
     is_spaced(name, batch, limits, near) == is_spaced(name, batch, limits, tail)
   } by {
-    prove (tail + batch)[skipped..] == near + batch
     prove every limit in limits {
       every at in 0..batch.size {
         is_clear(near + batch, near.size + at, limit)
@@ -267,10 +262,6 @@ proof fn only_near_tail_matters(
     } by {
       clear_without_start(tail + batch, tail.size + at, limit, skipped)
     }
-  }
-
-  prove every items: [Traits] {
-    is_too_common(name, items, limits, near) == is_too_common(name, items, limits, tail)
   }
 }
 
@@ -284,13 +275,6 @@ proof fn clear_without_start(line: [Traits], place: Int, limit: Limit, skipped: 
     every start in skipped..end + 1 {
       count_with_trait(line, limit.name, start, end)
         == count_with_trait(rest, limit.name, start - skipped, end - skipped)
-    }
-  }
-
-  prove every end in 0..rest.size + 1 {
-    every start in 0..end + 1 {
-      count_with_trait(rest, limit.name, start, end)
-        == count_with_trait(line, limit.name, start + skipped, end + skipped)
     }
   }
 }

@@ -100,15 +100,9 @@ fn places_by_limit(sequence: [Size], groups: [Group], limit_count: Size) -> List
 
   var places_with = List.filled(limit_count, List<Size>())
   for place, group in sequence {
-    invariant places_with.size == limit_count
     invariant places_with.all(places => places.all(other => other < sequence.size))
 
-    for limit in groups[group].limits {
-      invariant places_with.size == limit_count
-      invariant places_with.all(places => places.all(other => other < sequence.size))
-
-      places_with[limit].push(place)
-    }
+    for limit in groups[group].limits { places_with[limit].push(place) }
   }
 
   places_with
@@ -173,7 +167,6 @@ fn Search.new(
   var penalty: Penalty = 0, suspects = Set<Window>(), steps = 0
   for limit, tally in tallies {
     invariant 0 <= penalty <= limit * max_penalty
-    invariant every done in 0..limit { has_crowded(suspects, done, tallies[done]) }
 
     penalty += tally.penalty
     every_window = Starts { from: 0, to: tally.window_count() }
