@@ -44,9 +44,19 @@ It groups identical items, places the tightest traits first, and repairs crowded
 
 If the items are less crowded as you gave them than after the first pass, the repairs start from your order. So a batch that fits as it's given gets a plan that fits, and planning again never makes things worse. Crowding is the sum of the squares of what the batch puts each window over by, so a plan may list more windows than your order had, if they're less far over.
 
-**Always look at `plan.violations`.** Traits that each fit alone may not fit together, and on a very tight batch the search may miss an order that exists. It stops when nothing is left to mend, or after `Options { max_steps }`, which by default is a few seconds' worth at most. Raise that, or try another `seed`, to search harder. The repairs begin by looking at every window, which takes about one step for each item and limit, and 8 more for each window that's crowded, so a smaller `max_steps` repairs nothing.
+**Always look at `plan.violations`.** Traits that each fit alone may not fit together, and on a very tight batch the search may miss an order that exists. With ten traits that are each near their room, it misses more often than not from about 30 items up. It stops when nothing is left to mend, or after `Options { max_steps }`, which by default is a few seconds' worth at most. Raise that, or try another `seed`, to search harder. The repairs begin by looking at every window, which takes about one step for each item and limit, and 8 more for each window that's crowded, so a smaller `max_steps` repairs nothing.
 
-The first pass isn't counted in those steps. Its time grows with the items times the sum of the groups and the limits, and repairs, if any are needed, take about 4 bytes for each item and limit. On one core, 100,000 cars with 5 options took 0.2 s, 10,000 songs by 1,000 artists took 0.5 s, and 100,000 such songs took 11 s and 570 MB.
+**`max_steps` limits only the repairs.** The rest of a call takes time that grows with the items times the limits that they come under, and with the items times the traits of all the distinct items. Repairs, if any are needed, take about 4 bytes for each item and limit, and more for each crowded window. Limits for traits that are in neither the batch nor the tail cost next to nothing, and so does the part of the tail that no window reaches.
+
+| On one core | Time |
+|-|-|
+| 100,000 cars with 5 options | 0.3 s |
+| 10,000 songs by 1,000 artists | 0.5 s |
+| 100,000 such songs | 20 s |
+| 100,000 cars with 20 options, most of them unlike any other | over a minute |
+| 100,000 songs by 20,000 artists | about two minutes |
+
+To go faster, arrange a few thousand items at a time, with the line so far as the tail.
 
 ## What's proved
 For every call that returns or fails:
@@ -68,7 +78,8 @@ The proofs don't cover running out of memory, and they take the claims of Stet's
 ## What's only tested
 - How good the order is. Small batches are compared with trying every order, and large ones are made from lines that are known to fit.
 - That a plan is never more crowded than the order that you gave.
-- That the repairs stop early just when nothing is left to mend. It's proved that they go on until their steps are used or their own window counts show no crowding. That those counts match the real line is only tested. The listed violations don't depend on them.
-- That steps stand for time. Each part of a move is checked to be charged, and a million items that can't fit are run against the clock.
+- That the repairs stop early just when nothing is left to mend. It's proved that once they've begun, they go on until their steps are used or their own window counts show no crowding. That those counts match the real line is only tested. The listed violations don't depend on them.
+- That steps stand for time. Each part of a move is checked to be charged, and large batches that can't fit are run against the clock.
+- That unused limits and the far part of the tail don't change the order, and take little time.
 - That identical items keep their order, and that shortages come in the order of the limits.
 - The wording of violations and failures.
