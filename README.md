@@ -56,7 +56,7 @@ If the items are less crowded as you gave them than after the first pass, the re
 | 100,000 cars with 20 options, most of them unlike any other | over a minute |
 | 100,000 songs by 20,000 artists | about two minutes |
 
-To go faster, arrange a few thousand items at a time, with the line so far as the tail.
+To go faster, split the batch into well-mixed parts of a few thousand items, and give each the end of the line so far as its tail.
 
 ## What's proved
 For every call that returns or fails:
