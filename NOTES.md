@@ -1,11 +1,7 @@
 # Notes
 
 ## Open questions
-- **Should a batch with a trait that's too common still get an order?** The spec says that the package "says so before searching", and not what follows. `arrange` fails and gives no order. A line has to run regardless, so `arrange_anyway` skips that check.
-- **Is a trait without a limit a mistake?** The spec gives "a window limit for each trait", so it's refused, in the batch and in the tail. Otherwise a misspelled trait would go unspaced and unreported.
-- **Which order is better, when neither fits?** The spec doesn't say. Several windows that are slightly over are preferred to one that's far over, and all limits weigh the same. A place near either end of the line is in fewer windows, so a trait that's far too common gathers there.
-- **Should a very large, varied batch get a rougher order sooner?** The first pass weighs every distinct item for every place, and `max_steps` doesn't limit it, so 100,000 such items can take minutes. Weighing only some of them would be faster, and could leave more to repair.
-- **Is it enough that the search may miss an order that fits?** The spec only asks that what's left be listed. With many tight traits it often does miss one, and a plan doesn't say whether none exists or none was found. Telling those apart needs an exhaustive search, which only small batches could afford.
+None.
 
 ## Rules that must always hold
 1. The order holds each of my items exactly once.
@@ -17,9 +13,26 @@
 7. A failure tells me the truth: the trait that has no limit, or each trait that's too common, with its count and room.
 8. Every call ends, and the repairs start no move once `max_steps` are used.
 9. No input makes a call panic, short of 2^32 items or more than 2^30 limits.
-10. A plan is never more crowded than the order that I gave. If my order fits, so does the plan.
+10. A plan is never more crowded than the order that I gave, provided that my order keeps the ranges. If that order fits, so does the plan.
 11. A limit that none of my items come under, and the part of the tail that no window reaches, don't change the order.
+12. Every item of a plan is within all of its ranges, whatever the seed and the steps.
+13. I'm never refused over ranges that some order could keep, and what a refusal says is true.
+14. Ranges that rule out no place don't change the plan.
 
 ## Other rules
 - A trait that's listed twice on an item counts once.
 - Trait names are compared exactly, so "Loud" and "loud" differ.
+- Items keep their given order among themselves when they have the same traits and the same allowed places.
+- An item's allowed places are those of the batch that all of its ranges permit, both ends included. A range never reaches into the tail, so an earliest place below 0 rules out nothing, and a latest place below 0 rules out everything.
+- Ranges outrank limits. Crowding that they force is listed like any other.
+- Of several refusals, the first of these is given: a trait has no limit; a range names no item (the first such range); an item has no allowed place (the first such item); a stretch is overbooked (the one that ends first, and of those the shortest); a trait is too common.
+- Whether a trait is too common takes no account of ranges.
+- A day of 10,000 cars with five options, each with its own range, is planned or refused in under ten seconds.
+
+## Decisions
+The owner has settled these.
+- **A trait that's too common is refused, unless I order anyway.** A line has to run regardless.
+- **A trait with no limit is refused,** in the batch and in the tail. Otherwise a misspelled trait would go unspaced and unreported.
+- **Crowding is the sum of the squares of what each window is over by.** Several windows that are slightly over are preferred to one that's far over, and all limits weigh the same. A place near either end of the line is in fewer windows, so a trait that's far too common gathers there.
+- **A very large, varied batch gets no rougher order.** The first pass weighs every distinct item for every place, and `max_steps` doesn't limit it, so 100,000 such items can take minutes.
+- **The search may miss an order that fits.** A plan lists what's left, and doesn't say whether no better order exists or none was found.
