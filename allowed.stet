@@ -20,6 +20,13 @@ NoPlace is Shown {
   fn text(self) -> Text { "item {@item} has no allowed place" }
 }
 
+pub fn Stretch.has(self, place: Int) -> Bool { @first <= place <= @last }
+
+// The places of `size` items that have no ranges.
+pub fn anywhere(size: Size) -> List<Stretch> {
+  if size == 0 { [] } else { List.filled(size, Stretch { first: 0, last: size - 1 }) }
+}
+
 // For each of `size` items, the places that all of its ranges permit.
 pub fn places(size: Size, ranges: [Range]) -> List<Stretch> fails NoSuchItem | NoPlace {
   var firsts = List.filled(size, 0), lasts = List.filled(size, size - 1)

@@ -12,7 +12,7 @@ test "an item may go where all of its ranges permit, and anywhere if it has none
 
 test "a range stops at the ends of the batch" {
   everywhere = Range { item: 0, earliest: Int.min_value(), latest: Int.max_value() }
-  expect places(2, [everywhere]) == places(2, [])
+  expect places(2, [everywhere]) == anywhere(2)
   expect places(2, [Range { item: 1, earliest: -3, latest: -1 }]) fails NoPlace { item: 1 }
   expect places(2, [Range { item: 1, earliest: 2, latest: 5 }]) fails NoPlace { item: 1 }
 }

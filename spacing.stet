@@ -6,6 +6,7 @@ pub module
 must only panic explicitly
 must terminate
 
+import ./allowed { anywhere }
 import ./limits as words
 import ./recount
 import ./room
@@ -156,7 +157,7 @@ fn search(items: [Traits], limits: [Limit], tail: [Traits], options: Options) ->
   // would only use up steps.
   in_batch = words.trait_names(items)
   binding = limits.filter(limit => limit.at_most < limit.in_any and in_batch.has(limit.name))
-  grouped = groups.group(items, binding)
+  grouped = groups.group(items, binding, anywhere(items.size))
   first = greedy.first_sequence(grouped, binding, tail)
   max_steps = options.max_steps else min(items.size * default_steps_per_item, most_default_steps)
   sequence = repair.repair(first, grouped, binding, tail, options.seed, max_steps)

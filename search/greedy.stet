@@ -1,11 +1,12 @@
-// Makes the first sequence, from front to back. Each place goes to the group that crowds it least,
-// and among those, to the one whose traits are tightest.
+// Makes the first sequence, from front to back. Of the groups that may have a place, it goes to the
+// one that crowds it least, and among those, to the one whose traits are tightest.
 
 must not panic
 
 import ../limits { Limit, Traits }
 import ./groups {
-  Group, are_groups, are_limits, few_limits_apply, is_rising, is_sequence_of, item_count,
+  Group, are_groups, are_limits, few_limits_apply, has_ranges, is_rising, is_sequence_of,
+  item_count,
 }
 import ./sizes { max_limits, max_places }
 
@@ -16,7 +17,7 @@ type Progress { limit: Limit, recent: Deque<Int>, left: Int }
 // What it would mean to put a trait, or all of a group's traits, in the next place.
 type Score { crowding: Int = 0, tightness: F64 = 0.0 }
 
-// Returns the group for each place.
+// Returns the group for each place. No stretch may be overbooked.
 pub fn first_sequence(groups: [Group], limits: [Limit], tail: [Traits]) -> List<Size> {
   spec size = item_count(groups)
 
@@ -49,6 +50,7 @@ pub fn first_sequence(groups: [Group], limits: [Limit], tail: [Traits]) -> List<
   var unplaced = groups.map(group => group.members.size)
   var open = List<Size>.filled_by(groups.size, group => group)
   var sequence = List<Size>(), scores = List.filled(limits.size, Score {})
+  is_ranged = has_ranges(groups, unplaced.sum())
   for place in 0..unplaced.sum() {
     invariant progress.size == limits.size, scores.size == limits.size, unplaced.size == groups.size
     invariant sequence.size == place, sequence.all(group => group < groups.size)
@@ -70,8 +72,12 @@ pub fn first_sequence(groups: [Group], limits: [Limit], tail: [Traits]) -> List<
     }
 
     prove any count in unplaced { count > 0 }
-    choice = best_choice(open, groups, scores)
-    group = open[choice]
+    group = if is_ranged {
+      best_of(candidates(place, open, unplaced, groups), groups, scores)
+    } else {
+      best_of(open, groups, scores)
+    }
+
     sequence.push(group)
     for done, limit in groups[group].limits {
       invariant progress.size == limits.size
@@ -84,22 +90,40 @@ pub fn first_sequence(groups: [Group], limits: [Limit], tail: [Traits]) -> List<
     }
 
     unplaced[group] -= 1
-    if unplaced[group] == 0 { _ = open.remove(choice) }
+    if unplaced[group] == 0 {
+      _ = open.remove(open.partition_point(other => other < group))
+    }
   }
 
   sequence
 }
 
-// Returns a position in `open`. The first of equal groups wins.
-fn best_choice(open: [Size], groups: [Group], scores: [Score]) -> Size {
-  proved require open.all(group => group < groups.size)
+// The open groups that are allowed this place, and would leave a place for every other item.
+// Without ranges, that's all of them.
+fn candidates(place: Size, open: [Size], unplaced: [Int], groups: [Group]) -> List<Size> {
+  var found = List<Size>(), due = 0
+  for group in open {
+    places = groups[group].places
+    if places.first <= place { found.push(group) }
+
+    // If the items so far need every place up to their last, no later group can have this one.
+    due += unplaced[group]
+    if place + due > places.last { break }
+  }
+
+  found
+}
+
+// The first of equal groups wins, so the one that's due soonest does.
+fn best_of(choices: [Size], groups: [Group], scores: [Score]) -> Size {
+  proved require choices.all(group => group < groups.size)
   proved require every group in groups { are_limits(group.limits, scores.size) }
   proved require scores.size <= max_limits,
     every score in scores { 0 <= score.crowding <= max_places }
-  claim open.is_empty() or result < open.size
+  claim choices.is_empty() or choices.has(result)
 
   var choice: Size = 0, best = Score {}
-  for at, group in open {
+  for at, group in choices {
     var score = Score {}
     proof few_limits_apply(groups[group].limits, scores.size)
     for limit in groups[group].limits {
@@ -107,7 +131,7 @@ fn best_choice(open: [Size], groups: [Group], scores: [Score]) -> Size {
       score.tightness += scores[limit].tightness
     }
 
-    if at == 0 or score.beats(best) { (choice, best) = (at, score) }
+    if at == 0 or score.beats(best) { (choice, best) = (group, score) }
   }
 
   choice

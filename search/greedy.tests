@@ -1,4 +1,5 @@
-import ./groups { group }
+import ../allowed { Range, anywhere, places }
+import ./groups { group, order_of }
 
 const rules = [
   Limit { name: "a", at_most: 2, in_any: 3 },
@@ -9,9 +10,30 @@ const rules = [
 const items: List<Traits> = [[], ["a"], ["a"], ["a"], ["b"], ["b"]]
 
 test "the tightest trait goes first, and again as soon as it may" {
-  expect first_sequence(group(items, rules), rules, []) == [2, 1, 1, 0, 2, 1]
+  expect first_sequence(group(items, rules, anywhere(6)), rules, []) == [2, 1, 1, 0, 2, 1]
 }
 
 test "a trait waits until the tail is out of reach" {
-  expect first_sequence(group(items, rules), rules, [["b"], [], ["a"]]) == [1, 2, 1, 1, 0, 2]
+  expect first_sequence(group(items, rules, anywhere(6)), rules, [["b"], [], ["a"]])
+    == [1, 2, 1, 1, 0, 2]
+}
+
+fn first_order(ranges: [Range]) -> List<Size> {
+  grouped = group(items, rules, places(items.size, ranges))
+  order_of(first_sequence(grouped, rules, []), grouped, items.size)
+}
+
+test "an item waits for its first place" {
+  expect first_order([]) == [4, 1, 2, 0, 5, 3]
+  expect first_order([Range { item: 4, earliest: 5 }]) == [5, 1, 2, 0, 3, 4]
+}
+
+test "items that need every place up to their last go first, however they crowd it" {
+  ranges = [1, 2, 3].map(item => Range { item, latest: 2 })
+  expect first_order(ranges) == [1, 2, 3, 4, 0, 5]
+}
+
+test "a place is kept free for an item that can't have an earlier one" {
+  ranges = [Range { item: 0, latest: 1 }, Range { item: 3, earliest: 1, latest: 1 }]
+  expect first_order(ranges)[..2] == [0, 3]
 }

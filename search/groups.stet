@@ -1,14 +1,19 @@
-// Items that come under the same limits are interchangeable, so the search orders groups of them.
+// Items that come under the same limits, and may go in the same places, are interchangeable, so the
+// search orders groups of them.
 
 must not panic
 
+import ../allowed { Stretch }
 import ../limits { Limit, Traits }
 
-// The positions of the limits that apply, and of the items, both in rising order.
-pub data Group { limits: List<Size>, members: List<Size> }
+// `limits` has the positions of the limits that apply, and `members` those of the items, both in
+// rising order. The items may only go in `places`.
+pub data Group { limits: List<Size>, places: Stretch, members: List<Size> }
 
-// Groups are in the order of their first members.
-pub fn group(items: [Traits], limits: [Limit]) -> List<Group> {
+// `allowed` has each item's places. Groups are in the order that they're due, which is by their
+// last places, and then in the order of their first members.
+pub fn group(items: [Traits], limits: [Limit], allowed: [Stretch]) -> List<Group> {
+  require allowed.size == items.size
   claim are_groups(result, items.size, limits.size)
 
   var limits_by_name = Map<Text, List<Size>>()
@@ -18,11 +23,11 @@ pub fn group(items: [Traits], limits: [Limit]) -> List<Group> {
     limits_by_name.get_or_insert(limit.name, []).push(at)
   }
 
-  var members_by_limits = Map<List<Size>, List<Size>>()
+  var members_by_kind = Map<(List<Size>, Stretch), List<Size>>()
   for at, item in items {
-    invariant members_by_limits.values().sum(members => members.size) == at
-    invariant every key, members in members_by_limits {
-      are_limits(key, limits.size) and are_members(members, items.size)
+    invariant members_by_kind.values().sum(members => members.size) == at
+    invariant every key, members in members_by_kind {
+      are_limits(key.0, limits.size) and are_members(members, items.size)
     }
 
     var applying = List<Size>()
@@ -34,10 +39,18 @@ pub fn group(items: [Traits], limits: [Limit]) -> List<Group> {
 
     applying.sort()
     applying.dedup()
-    members_by_limits.get_or_insert(applying, []).push(at)
+    members_by_kind.get_or_insert((applying, allowed[at]), []).push(at)
   }
 
-  members_by_limits.map((applying, members) => Group { limits: applying, members })
+  var groups =
+    members_by_kind.map((key, members) => Group { limits: key.0, places: key.1, members })
+  groups.sort_by_int(group => group.places.last)
+  groups
+}
+
+// Whether any of the `size` items is kept from any place.
+pub fn has_ranges(groups: [Group], size: Size) -> Bool {
+  groups.any(group => group.places.first > 0 or group.places.last < size - 1)
 }
 
 // The group of each item, in the order that the items were given.

@@ -1,3 +1,4 @@
+import ../allowed { anywhere }
 import ./groups { group }
 
 type Model = Int where 0 <= it < 4
@@ -9,6 +10,10 @@ const rules = [
   Limit { name: "b", at_most: 2, in_any: 5 },
 ]
 
+fn free_groups(items: [Traits], limits: [Limit]) -> List<Group> {
+  group(items, limits, anywhere(items.size))
+}
+
 test "the search's bookkeeping matches a fresh start after each move" (
   picks: List<Model>,
   tail_picks: List<Model>,
@@ -16,7 +21,7 @@ test "the search's bookkeeping matches a fresh start after each move" (
 ) {
   items = (picks + [0, 3]).map(model => models[model])
   tail = tail_picks.map(model => models[model])
-  grouped = group(items, rules)
+  grouped = free_groups(items, rules)
   var bunched = List<Size>()
   for at, found in grouped { bunched.grow_by(found.members.size, at) }
 
@@ -34,7 +39,7 @@ test "the search's bookkeeping matches a fresh start after each move" (
 }
 
 test "a reversal is charged for its length, even if it touches no limit" {
-  grouped = group(List.filled(801, models[0]) + [models[1]], rules)
+  grouped = free_groups(List.filled(801, models[0]) + [models[1]], rules)
   var search = Search.new(List<Size>.filled(801, 0) + [1], grouped, rules, [], 0)
   move = Move { kind: :reversal, first: 0, last: 800 }
   search.find_touched(move)
@@ -50,7 +55,7 @@ test "a hopeless search uses all its steps, and at most one move more" (
   seed: Int,
 ) {
   // So short a line gets stuck quickly, and so is shaken too.
-  grouped = group([models[3], models[3], models[1]], rules)
+  grouped = free_groups([models[3], models[3], models[1]], rules)
   var search = Search.new([0, 0, 1], grouped, rules, [], seed)
   to_set_up = search.steps
   _ = search.run(max_steps)
@@ -64,7 +69,7 @@ test "a hopeless search uses all its steps, and at most one move more" (
 
 test "each part of a move is charged for its work" {
   wide = [Limit { name: "a", at_most: 1, in_any: 100 }, Limit { name: "b", at_most: 1, in_any: 2 }]
-  grouped = group(List.filled(3, models[1]) + List.filled(797, models[0]), wide)
+  grouped = free_groups(List.filled(3, models[1]) + List.filled(797, models[0]), wide)
   var search = Search.new(List<Size>.filled(3, 0) + List<Size>.filled(797, 1), grouped, wide, [], 0)
   expect search.steps == 701 + 799 + 2 * 8  // Each limit's windows, and the two that are crowded.
 
@@ -91,7 +96,7 @@ test "the steps cover the time that it takes to remember crowded windows" (
   picks: List<Model>,
   seed: Int,
 ) {
-  grouped = group((picks + [0, 3]).map(model => models[model]), rules)
+  grouped = free_groups((picks + [0, 3]).map(model => models[model]), rules)
   var search = Search.new(given_sequence(grouped), grouped, rules, [], seed)
   expect search.steps >= windows_per_insert * search.suspects.size
   for _ in 0..30 {
