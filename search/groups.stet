@@ -53,6 +53,15 @@ pub fn has_ranges(groups: [Group], size: Size) -> Bool {
   groups.any(group => group.places.first > 0 or group.places.last < size - 1)
 }
 
+// Whether each place has a group that's allowed it.
+pub fn keeps_ranges(sequence: [Size], groups: [Group]) -> Bool {
+  for place, group in sequence {
+    if not groups[group].places.has(place) { return false }
+  }
+
+  true
+}
+
 // The group of each item, in the order that the items were given.
 pub fn given_sequence(groups: [Group]) -> List<Size> {
   claim is_sequence_of(result, groups)

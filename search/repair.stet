@@ -1,12 +1,16 @@
 // Repairs crowded windows by swaps and reversals. It makes each move that leaves the penalty no
 // higher, since most of the way to a better sequence is over level ground. When that stops
-// helping, it shakes the sequence with a few moves that may make it worse.
+// helping, it shakes the sequence with a few moves that may make it worse. No move takes an item
+// out of its allowed places.
 
 must not panic
 
 import random
+import ../allowed { Stretch }
 import ../limits { Limit, Traits }
-import ./groups { Group, are_groups, few_limits_apply, given_sequence, is_sequence_of }
+import ./groups {
+  Group, are_groups, few_limits_apply, given_sequence, has_ranges, is_sequence_of, keeps_ranges,
+}
 import ./sizes { max_limits, max_places }
 import ./tally { Move, MoveKind, Penalty, Starts, Tally, max_penalty, penalty_means_crowding }
 
@@ -22,6 +26,9 @@ const steps_per_pick = 20
 // Adding a window to a large set of suspects takes about as long as looking at this many.
 const steps_per_suspect = 8
 
+// Checking that two items may trade places takes about as long as looking at this many windows.
+const steps_per_pair = 1
+
 // Shifting counts is vectorized, so this many take as long as one window.
 const counts_per_step = 8
 
@@ -31,6 +38,7 @@ type Window { limit: Size, start: Size }
 // the limits that the current move affects.
 type Search {
   groups: [Group],
+  is_ranged: Bool,
   touched: List<Size> = [],
   sequence: List<Size>,
   tallies: List<Tally>,
@@ -53,7 +61,8 @@ type Search {
   claim every limit, tally in @tallies { has_crowded(@suspects, limit, tally) }
 
 // Returns the best sequence that it finds. It starts from `sequence`, or from the items' given
-// order if that's less crowded. It stops when nothing is crowded, or after `max_steps`.
+// order if that keeps the ranges and is less crowded. It stops when nothing is crowded, or after
+// `max_steps`.
 pub fn repair(
   take sequence: List<Size>,
   groups: [Group],
@@ -73,7 +82,9 @@ pub fn repair(
   if penalty == 0 { return sequence }
 
   as_given = given_sequence(groups)
-  start = if penalty_of(as_given, groups, limits, tail) < penalty { as_given } else { sequence }
+  is_better =
+    keeps_ranges(as_given, groups) and penalty_of(as_given, groups, limits, tail) < penalty
+  start = if is_better { as_given } else { sequence }
   var search = Search.new(start, groups, limits, tail, seed)
   search.run(max_steps)
 }
@@ -173,7 +184,8 @@ fn Search.new(
     note_crowded(edit suspects, edit steps, limit, tally, every_window)
   }
 
-  Search { groups, sequence, tallies, suspects, penalty, rng: random.new(seed), steps }
+  is_ranged = has_ranges(groups, sequence.size)
+  Search { groups, is_ranged, sequence, tallies, suspects, penalty, rng: random.new(seed), steps }
 }
 
 // Tries moves until nothing is crowded, it's stuck or it has used `max_steps`.
@@ -204,6 +216,7 @@ fn Search.shake(edit self, max_steps: Size) {
 
     if not @should_go_on(max_steps) { return }
     move = @pick_move()
+    if not @is_allowed(move) { continue }
     @find_touched(move)
     @apply(move)
   }
@@ -216,6 +229,7 @@ fn Search.try_move(edit self) {
   claim Search.pick_move.calls.size == 1
 
   move = @pick_move()
+  if not @is_allowed(move) { return }
   @find_touched(move)
   if @is_no_worse(move) { @apply(move) }
 }
@@ -267,6 +281,35 @@ fn Search.pick_culprit(edit self) -> Size {
 
   never
 }
+
+// Whether a move would leave each item in a place that it's allowed.
+fn Search.is_allowed(edit self, move: Move) -> Bool {
+  require move.last < @sequence.size
+  claim @steps >= old @steps
+
+  if not @is_ranged { return true }
+
+  // A reversal trades pairs of items. The outer ones go furthest, so they're likeliest to be
+  // stopped.
+  pairs = match move.kind {
+    :swap => 1
+    :reversal => (move.last - move.first + 1) / 2
+  }
+
+  for depth in 0..pairs {
+    spend(edit @steps, steps_per_pair)
+    if not @may_trade(move.first + depth, move.last - depth) { return false }
+  }
+
+  true
+}
+
+fn Search.may_trade(self, one: Size, other: Size) -> Bool {
+  @places_at(one).has(other) and @places_at(other).has(one)
+}
+
+// The allowed places of the item that's now at this one.
+fn Search.places_at(self, place: Size) -> Stretch { @groups[@sequence[place]].places }
 
 // Sets `touched` to the limits whose items the move shifts.
 fn Search.find_touched(edit self, move: Move) {

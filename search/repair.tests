@@ -1,4 +1,4 @@
-import ../allowed { anywhere }
+import ../allowed { Range, anywhere, places }
 import ./groups { group }
 
 type Model = Int where 0 <= it < 4
@@ -106,5 +106,51 @@ test "the steps cover the time that it takes to remember crowded windows" (
     (steps, suspects) = (search.steps, search.suspects.size)
     search.apply(move)
     expect search.steps - steps >= windows_per_insert * (search.suspects.size - suspects)
+  }
+}
+
+// Six items in their given order, of which the first two crowd a window.
+fn search_within(ranges: [Range], then: fn(edit Search)) {
+  grouped = group([1, 1, 0, 0, 0, 0].map(model => models[model]), rules, places(6, ranges))
+  var search = Search.new(given_sequence(grouped), grouped, rules, [], 0)
+  then(edit search)
+}
+
+test "a swap asks only about its ends, and a reversal about all that it moves" {
+  search_within([Range { item: 2, earliest: 2, latest: 2 }], search => {
+    expect search.is_allowed(Move { kind: :swap, first: 0, last: 5 })
+    expect not search.is_allowed(Move { kind: :swap, first: 2, last: 5 })
+    expect not search.is_allowed(Move { kind: :swap, first: 0, last: 2 })
+    expect not search.is_allowed(Move { kind: :reversal, first: 0, last: 5 })
+    expect search.is_allowed(Move { kind: :reversal, first: 0, last: 4 })
+  })
+}
+
+test "checking a move is charged for each pair that it looks at" {
+  search_within([Range { item: 5, earliest: 1 }], search => {
+    search.steps = 0
+    expect not search.is_allowed(Move { kind: :reversal, first: 0, last: 5 })
+    expect search.steps == 1
+    expect search.is_allowed(Move { kind: :reversal, first: 1, last: 5 })
+    expect search.steps == 1 + 2
+  })
+}
+
+test "no move takes an item out of its places, even in a shake" (
+  picks: List<(Model, Model, Model)>,
+  seed: Int,
+) {
+  items = (picks.map(pick => pick.0) + [0, 3]).map(model => models[model])
+  var ranges = List<Range>()
+  for item, (_, before, after) in picks {
+    ranges.push(Range { item, earliest: item - before, latest: item + after })
+  }
+
+  grouped = group(items, rules, places(items.size, ranges))
+  var search = Search.new(given_sequence(grouped), grouped, rules, [], seed)
+  for round in 1..=60 {
+    if search.penalty == 0 { break }
+    if round % 3 == 0 { search.shake(search.steps + 1_000) } else { search.try_move() }
+    expect keeps_ranges(search.sequence, grouped)
   }
 }
