@@ -6,7 +6,8 @@ pub module
 must only panic explicitly
 must terminate
 
-import ./allowed { anywhere }
+import ./allowed { Stretch, anywhere }
+import ./booking
 import ./limits as words
 import ./recount
 import ./room
@@ -31,6 +32,21 @@ pub type Violation = recount.Violation
 // The trait called `name` is too common: `count` of the batch's items have it, and its limits and
 // the tail leave `room` for fewer.
 pub type Shortage = room.Shortage
+
+// `Range { item: 7, earliest: 10, latest: 50 }` keeps the item at position 7 of `items` to the
+// places 10 to 50, both included. Either end may be left out. The batch's first place is 0,
+// whatever the tail.
+pub type Range = allowed.Range
+
+// A range names this `item`, which isn't a position in the batch.
+pub type NoSuchItem = allowed.NoSuchItem
+
+// None of the batch's places is within all the ranges of this `item`.
+pub type NoPlace = allowed.NoPlace
+
+// The places from `first` to `last`, both included, are fewer than the `items` that can go nowhere
+// else. Those are positions in the batch, in rising order.
+pub type Overbooked = booking.Overbooked
 
 // The same input and options always give the same plan.
 pub data Options {
@@ -82,7 +98,7 @@ pub fn arrange(
   claim if fails TooCommon(refusal) { room.are_shortages(refusal.shortages, items, limits, tail) }
   claim if fails TooCommon(_) { nothing_fits(items, limits, tail) }
   claim if fails TooCommon(_) { arrange_anyway never called }
-  claim before search(_, _, _, _) { not any_too_common(items, limits, tail) }
+  claim before search(_, _, _, _, _) { not any_too_common(items, limits, tail) }
   claim before repair.Search.pick_move(_) { may_move_again(options) }
   claim never panics except [too_large]
   claim before too_large() { is_too_large(items, limits, tail) }
@@ -107,9 +123,37 @@ pub fn arrange_anyway(
   claim before too_large() { is_too_large(items, limits, tail) }
 
   check_traits(items, limits, tail)
-  order = search(items, limits, tail, options)
-  batch = order.map(item => items[item])
-  Plan { order, violations: recount.violations(tail + batch, tail.size, limits) }
+  make_plan(items, limits, anywhere(items.size), tail, options)
+}
+
+// Like `arrange`, but keeps each item within all of its ranges, even if that crowds a window. If no
+// order could keep them, it fails before it searches.
+//
+// This isn't a parameter of `arrange`, since callers that have no ranges would then have to handle
+// their failures.
+pub fn arrange_within(
+  items: [Traits],
+  limits: [Limit],
+  ranges: [Range],
+  tail: [Traits] = [],
+  options: Options = Options {},
+) -> Plan fails NoLimit | NoSuchItem | NoPlace | Overbooked | TooCommon uses nothing {
+  found = shortages(items, limits, tail)
+  places = checked_places(items.size, ranges)
+  if not found.is_empty() { fail TooCommon { shortages: found } }
+  make_plan(items, limits, places, tail, options)
+}
+
+// Like `arrange_within`, but returns the best order that it finds even if a trait is too common.
+pub fn arrange_anyway_within(
+  items: [Traits],
+  limits: [Limit],
+  ranges: [Range],
+  tail: [Traits] = [],
+  options: Options = Options {},
+) -> Plan fails NoLimit | NoSuchItem | NoPlace | Overbooked uses nothing {
+  check_traits(items, limits, tail)
+  make_plan(items, limits, checked_places(items.size, ranges), tail, options)
 }
 
 // Lists the windows that are over their limits when the items follow the tail just as they're
@@ -145,7 +189,32 @@ pub fn shortages(items: [Traits], limits: [Limit], tail: [Traits] = []) -> List<
   found
 }
 
-fn search(items: [Traits], limits: [Limit], tail: [Traits], options: Options) -> List<Size> {
+// Each item's allowed places, if some order keeps them all.
+fn checked_places(size: Size, ranges: [Range]) -> List<Stretch> {
+  places = allowed.places(size, ranges)
+  booking.check(places)
+  places
+}
+
+fn make_plan(
+  items: [Traits],
+  limits: [Limit],
+  places: [Stretch],
+  tail: [Traits],
+  options: Options,
+) -> Plan {
+  order = search(items, limits, places, tail, options)
+  batch = order.map(item => items[item])
+  Plan { order, violations: recount.violations(tail + batch, tail.size, limits) }
+}
+
+fn search(
+  items: [Traits],
+  limits: [Limit],
+  places: [Stretch],
+  tail: [Traits],
+  options: Options,
+) -> List<Size> {
   claim groups.is_each_once(result, items.size)
   claim before repair.repair(max_steps: given) {
     if options.max_steps is some(wanted) { given == wanted } else { given <= most_default_steps }
@@ -157,7 +226,7 @@ fn search(items: [Traits], limits: [Limit], tail: [Traits], options: Options) ->
   // would only use up steps.
   in_batch = words.trait_names(items)
   binding = limits.filter(limit => limit.at_most < limit.in_any and in_batch.has(limit.name))
-  grouped = groups.group(items, binding, anywhere(items.size))
+  grouped = groups.group(items, binding, places)
   first = greedy.first_sequence(grouped, binding, tail)
   max_steps = options.max_steps else min(items.size * default_steps_per_item, most_default_steps)
   sequence = repair.repair(first, grouped, binding, tail, options.seed, max_steps)

@@ -1,6 +1,6 @@
 // Short ways to write inputs, and a plain model that calls nothing in the package.
 
-import spacing { Limit, Plan, Traits, Violation }
+import spacing { Limit, Plan, Range, Traits, Violation }
 
 // "ab - b" is an item with the traits a and b, one with none, and one with b.
 pub fn batch(text: Str) -> List<Traits> {
@@ -60,4 +60,33 @@ pub fn plain_violations(items: [Traits], limits: [Limit], tail: [Traits]) -> Lis
 pub fn expect_honest(plan: Plan, items: [Traits], limits: [Limit], tail: [Traits]) {
   expect plan.order.sorted() == List<Size>.filled_by(items.size, item => item)
   expect plan.violations == plain_violations(plan.order.map(item => items[item]), limits, tail)
+}
+
+pub fn pin(item: Int, place: Int) -> Range { Range { item, earliest: place, latest: place } }
+
+pub fn permits(ranges: [Range], item: Int, place: Int) -> Bool {
+  ranges.all(range => range.item != item or range.earliest <= place <= (range.latest else place))
+}
+
+pub fn keeps(order: [Size], ranges: [Range]) -> Bool {
+  for place, item in order {
+    if not permits(ranges, item, place) { return false }
+  }
+
+  true
+}
+
+// How an item's range lies around a place that it could have, and when that place comes.
+pub data Promise { turn: u8, before: Small?, after: Small? }
+
+// Ranges that some order keeps, for a batch of `size` items. An item may get several, or none.
+pub fn ranges_of(promises: [Promise], size: Size) -> List<Range> {
+  if size == 0 { return [] }
+  var order = List<Size>.filled_by(size, item => item)
+  order.sort_by_int(item => promises.get(item)?.turn else 128)
+  List.filled_by(promises.size, at => {
+    (promise, place) = (promises[at], at % size)
+    earliest = promise.before.map(before => place - before / 2) else 0
+    Range { item: order[place], earliest, latest: promise.after.map(after => place + after / 2) }
+  })
 }
