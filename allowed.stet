@@ -22,6 +22,8 @@ NoPlace is Shown {
 
 pub fn Stretch.has(self, place: Int) -> Bool { @first <= place <= @last }
 
+pub fn Stretch.is_pin(self) -> Bool { @first == @last }
+
 // The places of `size` items that have no ranges.
 pub fn anywhere(size: Size) -> List<Stretch> {
   if size == 0 { [] } else { List.filled(size, Stretch { first: 0, last: size - 1 }) }

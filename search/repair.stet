@@ -11,12 +11,14 @@ import ../limits { Limit, Traits }
 import ./groups {
   Group, are_groups, few_limits_apply, given_sequence, has_ranges, is_sequence_of, keeps_ranges,
 }
+import ./leeway { Leeway }
 import ./sizes { max_limits, max_places }
 import ./tally { Move, MoveKind, Penalty, Starts, Tally, max_penalty, penalty_means_crowding }
 
 const swap_share = 0.4
 
-// The search is stuck once it has gone this many moves, for each pair of places, without a gain.
+// The search is stuck once it has gone this many moves, for each pair of an item and a place that
+// it could take, without a gain.
 const patience = 16
 const moves_per_shake = 3
 
@@ -35,10 +37,10 @@ const counts_per_step = 8
 type Window { limit: Size, start: Size }
 
 // `suspects` has every crowded window, and maybe some that have since been mended. `touched` has
-// the limits that the current move affects.
+// the limits that the current move affects. `leeway` is none if no item has a range.
 type Search {
   groups: [Group],
-  is_ranged: Bool,
+  leeway: Leeway?,
   touched: List<Size> = [],
   sequence: List<Size>,
   tallies: List<Tally>,
@@ -76,7 +78,7 @@ pub fn repair(
   claim before Search.run(_, given) { given == max_steps }
   claim before Search.pick_move(_) { steps_per_pick * Search.pick_move.calls.size < max_steps }
 
-  if groups.size < 2 { return sequence }
+  if groups.size < 2 or groups.all(group => group.places.is_pin()) { return sequence }
 
   penalty = penalty_of(sequence, groups, limits, tail)
   if penalty == 0 { return sequence }
@@ -184,8 +186,13 @@ fn Search.new(
     note_crowded(edit suspects, edit steps, limit, tally, every_window)
   }
 
-  is_ranged = has_ranges(groups, sequence.size)
-  Search { groups, is_ranged, sequence, tallies, suspects, penalty, rng: random.new(seed), steps }
+  leeway: Leeway? = if has_ranges(groups, sequence.size) {
+    Leeway.new(sequence, groups)
+  } else {
+    none
+  }
+
+  Search { groups, leeway, sequence, tallies, suspects, penalty, rng: random.new(seed), steps }
 }
 
 // Tries moves until nothing is crowded, it's stuck or it has used `max_steps`.
@@ -194,6 +201,8 @@ fn Search.descend(edit self, max_steps: Size) {
   claim @steps >= old @steps
   claim @steps >= old @steps + steps_per_pick * Search.pick_move.calls.size
 
+  pairs =
+    @leeway.map(leeway => leeway.pair_count(@groups)) else i128(@sequence.size) * @sequence.size
   var since_gain = 0
   while @should_go_on(max_steps) {
     decreases max_steps - @steps
@@ -202,7 +211,7 @@ fn Search.descend(edit self, max_steps: Size) {
     before = @penalty
     @try_move()
     since_gain = if @penalty < before { 0 } else { since_gain + 1 }
-    if since_gain >= i128(@sequence.size) * @sequence.size * patience { return }
+    if since_gain >= pairs * patience { return }
   }
 }
 
@@ -215,7 +224,7 @@ fn Search.shake(edit self, max_steps: Size) {
     invariant @steps >= old @steps + round
 
     if not @should_go_on(max_steps) { return }
-    move = @pick_move()
+    move = @pick_move() else continue
     if not @is_allowed(move) { continue }
     @find_touched(move)
     @apply(move)
@@ -228,33 +237,44 @@ fn Search.try_move(edit self) {
   claim @steps >= old @steps + steps_per_pick
   claim Search.pick_move.calls.size == 1
 
-  move = @pick_move()
-  if not @is_allowed(move) { return }
+  move = @pick_move() else return
   @find_touched(move)
-  if @is_no_worse(move) { @apply(move) }
+
+  // Checking a long reversal's items costs far more than weighing it, so that comes last.
+  if @is_no_worse(move) and @is_allowed(move) { @apply(move) }
 }
 
 // Half of the moves start at an item that crowds a window. The rest stir the line elsewhere, which
-// opens gaps for those items.
-fn Search.pick_move(edit self) -> Move {
+// opens gaps for those items. There's no move if the ranges keep the two items from trading places.
+fn Search.pick_move(edit self) -> Move? {
   require @steps < Size.largest()
   proved require @penalty > 0
-  claim result.last < @sequence.size
+  claim if result is some(move) { move.last < @sequence.size }
   claim @steps == old @steps + steps_per_pick
 
   @steps += steps_per_pick
-  place = if @rng.chance(0.5) { @pick_culprit() } else { @rng.below(@sequence.size) }
-  other = @pick_partner(place)
+  var place = if @rng.chance(0.5) { @pick_culprit() } else { @pick_place() }
+  if @leeway is not none and @places_at(place).is_pin() { place = @pick_place() }
+  other = try @pick_partner(place)
+  if @leeway is not none and not @may_trade(place, other) { return none }
   kind: MoveKind = if @rng.chance(swap_share) { :swap } else { :reversal }
   Move { kind, first: min(place, other), last: max(place, other) }
 }
 
+fn Search.pick_place(edit self) -> Size {
+  if @leeway is some(leeway) { leeway.pick_place(edit @rng) } else { @rng.below(@sequence.size) }
+}
+
 // Picks another place, either anywhere or 2 to 128 places away at most.
-fn Search.pick_partner(edit self, place: Size) -> Size {
+fn Search.pick_partner(edit self, place: Size) -> Size? {
   require place < @sequence.size
-  claim result < @sequence.size and result != place
+  claim if result is some(other) { other < @sequence.size and other != place }
 
   reach = if @rng.chance(0.5) { @sequence.size } else { 2 << @rng.below(7) }
+  if @leeway is some(leeway) {
+    return leeway.pick_partner(place, @places_at(place), reach, edit @rng)
+  }
+
   (low, high) = (max(place - reach, 0), min(place + reach, @sequence.size - 1))
   drawn = low + @rng.below(high - low)
   if drawn < place { drawn } else { drawn + 1 }
@@ -287,7 +307,7 @@ fn Search.is_allowed(edit self, move: Move) -> Bool {
   require move.last < @sequence.size
   claim @steps >= old @steps
 
-  if not @is_ranged { return true }
+  if @leeway is none { return true }
 
   // A reversal trades pairs of items. The outer ones go furthest, so they're likeliest to be
   // stopped.

@@ -101,7 +101,7 @@ test "the steps cover the time that it takes to remember crowded windows" (
   expect search.steps >= windows_per_insert * search.suspects.size
   for _ in 0..30 {
     if search.penalty == 0 { break }
-    move = search.pick_move()
+    move = search.pick_move() else panic("without ranges, there's always a move")
     search.find_touched(move)
     (steps, suspects) = (search.steps, search.suspects.size)
     search.apply(move)

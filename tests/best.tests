@@ -1,8 +1,11 @@
 // Nothing promises the best order, but a batch of a few items should get it, and no batch should
 // get a worse one than it came in.
 
-import spacing { Limit, Options, Traits, Violation, arrange_anyway }
-import ./helpers { Flags, Ratios, batch, items_of, limit, limits_of, plain_violations }
+import spacing { Limit, Options, Range, Traits, Violation, arrange_anyway, arrange_anyway_within }
+import ./helpers {
+  Flags, Promise, Ratios, batch, items_of, keeps, limit, limits_of, permits, plain_violations,
+  ranges_of,
+}
 
 // The sum of the squares of what the batch puts each window over by.
 fn penalty(violations: [Violation], tail: [Traits]) -> Int {
@@ -73,4 +76,60 @@ test "a plan is never worse than the given order, however short the search" (
     plan = arrange_anyway(items, limits, tail, Options { seed, max_steps })
     expect penalty(plan.violations, tail) <= penalty(plain_violations(items, limits, tail), tail)
   }
+}
+
+// Tries each order that starts with `order[..fixed]` and keeps the ranges.
+fn least_penalty_within(
+  edit order: [Size],
+  fixed: Size,
+  ranges: [Range],
+  weigh: fn([Size]) -> Int,
+) -> Int {
+  if fixed == order.size { return weigh(order) }
+  var least = Int.max_value()
+  for at in fixed..order.size {
+    if not permits(ranges, order[at], fixed) { continue }
+    order.swap(fixed, at)
+    least = min(least, least_penalty_within(edit order, fixed + 1, ranges, weigh))
+    order.swap(fixed, at)
+  }
+
+  least
+}
+
+test "a small batch gets the best order that keeps its ranges" (
+  flags: [Flags; 6],
+  ratios: Ratios,
+  promises: List<Promise>,
+  tail_flags: List<Flags>,
+) {
+  (items, limits, tail) = (items_of(flags), limits_of(ratios), items_of(tail_flags.first_items(6)))
+  ranges = ranges_of(promises.first_items(6), items.size)
+  plan = arrange_anyway_within(items, limits, ranges, tail, Options { max_steps: 500_000 })
+  var order: List<Size> = [0, 1, 2, 3, 4, 5]
+  least = least_penalty_within(edit order, 0, ranges, tried => {
+    penalty(plain_violations(tried.map(item => items[item]), limits, tail), tail)
+  })
+
+  expect penalty(plan.violations, tail) == least
+}
+
+test "a plan is never worse than a given order that keeps the ranges" (
+  flags: List<Flags>,
+  ratios: Ratios,
+  promises: List<Promise>,
+  tail_flags: List<Flags>,
+  max_steps: Steps,
+  seed: Int,
+) {
+  (unplanned, limits, tail) = (items_of(flags), limits_of(ratios), items_of(tail_flags))
+
+  // Each item's range lies around the place that a longer search gave it.
+  earlier = arrange_anyway(unplanned, limits, tail, Options { max_steps: 20_000 })
+  items = earlier.order.map(item => unplanned[item])
+  ranges = ranges_of(promises.map(promise => Promise { ..promise, turn: 128 }), items.size)
+  expect keeps(List<Size>.filled_by(items.size, item => item), ranges)
+
+  plan = arrange_anyway_within(items, limits, ranges, tail, Options { seed, max_steps })
+  expect penalty(plan.violations, tail) <= penalty(earlier.violations, tail)
 }

@@ -1,5 +1,5 @@
-import spacing { Options, Traits, arrange, arrange_anyway, violations }
-import ./helpers { batch, expect_honest, limit }
+import spacing { Options, Traits, arrange, arrange_anyway, arrange_within, violations }
+import ./helpers { batch, expect_honest, keeps, limit, pin }
 
 const car_limits = [
   limit("a", 1, 2),
@@ -78,4 +78,16 @@ test "a batch that already fits isn't made crowded" {
 
   expect violations(items, limits) == []
   expect arrange(items, limits).violations == []
+}
+
+test "the last cars of a long day are repaired in as few steps as if they were alone" {
+  done = batch("- ".repeat(9_900))
+  (cars, pins) = (done + tight_cars(), List.filled_by(done.size, item => pin(item, item)))
+  expect not arrange_within(cars, car_limits, pins, [], Options { max_steps: 0 }).violations
+    .is_empty()
+
+  options = Options { seed: each(0..3), max_steps: 10_000_000 }
+  expect arrange(tight_cars(), car_limits, done, options).violations == []
+  plan = arrange_within(cars, car_limits, pins, [], options)
+  expect plan.violations == [] and keeps(plan.order, pins)
 }

@@ -1,0 +1,53 @@
+// Picks the places for a move in a batch that has ranges. It passes over pinned items, and looks
+// for an item's partner only in that item's own places, so that few steps go on moves that can't be
+// made.
+
+must not panic
+
+import random
+import ../allowed { Stretch }
+import ./groups { Group }
+
+// `movable` has the places whose items aren't pinned, in rising order. No move changes which those
+// are. `rank[place]` is how many of them come before a place, or before the batch's end.
+pub type Leeway { movable: List<Size>, rank: List<Size> }
+
+// Some item has to be free to move.
+pub fn Leeway.new(sequence: [Size], groups: [Group]) -> Leeway {
+  var movable = List<Size>(), rank: List<Size> = [0]
+  for place, group in sequence {
+    if not groups[group].places.is_pin() { movable.push(place) }
+    rank.push(movable.size)
+  }
+
+  Leeway { movable, rank }
+}
+
+// The pairs of an item and a place that it's allowed, leaving out the pinned ones.
+pub fn Leeway.pair_count(self, groups: [Group]) -> i128 {
+  var pairs: i128 = 0
+  for group in groups {
+    places = @rank[group.places.last + 1] - @rank[group.places.first]
+    pairs += i128(group.members.size) * places
+  }
+
+  pairs
+}
+
+pub fn Leeway.pick_place(self, edit rng: random.Rng) -> Size { @movable[rng.below(@movable.size)] }
+
+// Picks another movable place from `places`, at most `reach` such places away, if there is one.
+pub fn Leeway.pick_partner(
+  self,
+  place: Size,
+  places: Stretch,
+  reach: Size,
+  edit rng: random.Rng,
+) -> Size? {
+  own = @rank[place]
+  (low, high) =
+    (max(own - reach, @rank[places.first]), min(own + reach, @rank[places.last + 1] - 1))
+  if high <= low { return none }
+  drawn = low + rng.below(high - low)
+  @movable[if drawn < own { drawn } else { drawn + 1 }]
+}
