@@ -37,7 +37,8 @@ const counts_per_step = 8
 type Window { limit: Size, start: Size }
 
 // `suspects` has every crowded window, and maybe some that have since been mended. `touched` has
-// the limits that the current move affects. `leeway` is none if no item has a range.
+// the limits that the current move affects. `leeway` is none if no item has a range. No move can
+// take the `penalty` below what's `forced`.
 type Search {
   groups: [Group],
   leeway: Leeway?,
@@ -46,6 +47,7 @@ type Search {
   tallies: List<Tally>,
   suspects: Set<Window>,
   penalty: Penalty,
+  forced: Penalty,
   rng: random.Rng,
   steps: Int,
 }
@@ -63,8 +65,8 @@ type Search {
   claim every limit, tally in @tallies { has_crowded(@suspects, limit, tally) }
 
 // Returns the best sequence that it finds. It starts from `sequence`, or from the items' given
-// order if that keeps the ranges and is less crowded. It stops when nothing is crowded, or after
-// `max_steps`.
+// order if that keeps the ranges and is less crowded. It stops when nothing is crowded but by pins,
+// or after `max_steps`.
 pub fn repair(
   take sequence: List<Size>,
   groups: [Group],
@@ -89,6 +91,16 @@ pub fn repair(
   start = if is_better { as_given } else { sequence }
   var search = Search.new(start, groups, limits, tail, seed)
   search.run(max_steps)
+}
+
+// The penalty of the pinned items alone, which the others can only add to.
+fn forced_penalty(sequence: [Size], groups: [Group], limits: [Limit], tail: [Traits]) -> Penalty {
+  proved require can_search(sequence, groups, limits, tail) and groups.size >= 2
+
+  if not groups.any(group => group.places.is_pin()) { return 0 }
+  only_pins =
+    groups.map(group => if group.places.is_pin() { group } else { Group { ..group, limits: [] } })
+  penalty_of(sequence, only_pins, limits, tail)
 }
 
 // Unlike a search, this holds only one limit's counts at a time.
@@ -140,7 +152,7 @@ fn Search.run(edit self, max_steps: Size) -> List<Size> {
     old @steps + steps_per_pick * Search.pick_move.calls.size < max_steps
   }
 
-  claim @penalty <= 0 or @steps >= max_steps
+  claim @penalty <= @forced or @steps >= max_steps
   claim is_sequence_of(result, old @groups)
 
   var best = @sequence, best_penalty = @penalty
@@ -155,7 +167,7 @@ fn Search.run(edit self, max_steps: Size) -> List<Size> {
   }
 }
 
-fn Search.should_go_on(self, max_steps: Size) -> Bool { @penalty > 0 and @steps < max_steps }
+fn Search.should_go_on(self, max_steps: Size) -> Bool { @penalty > @forced and @steps < max_steps }
 
 fn Search.new(
   take sequence: List<Size>,
@@ -192,10 +204,21 @@ fn Search.new(
     none
   }
 
-  Search { groups, leeway, sequence, tallies, suspects, penalty, rng: random.new(seed), steps }
+  forced = forced_penalty(sequence, groups, limits, tail)
+  Search {
+    groups,
+    leeway,
+    sequence,
+    tallies,
+    suspects,
+    penalty,
+    forced,
+    rng: random.new(seed),
+    steps,
+  }
 }
 
-// Tries moves until nothing is crowded, it's stuck or it has used `max_steps`.
+// Tries moves until nothing is left to mend, it's stuck or it has used `max_steps`.
 fn Search.descend(edit self, max_steps: Size) {
   proved require @steps >= 0
   claim @steps >= old @steps
@@ -217,7 +240,7 @@ fn Search.descend(edit self, max_steps: Size) {
 
 fn Search.shake(edit self, max_steps: Size) {
   claim @steps >= old @steps + steps_per_pick * Search.pick_move.calls.size
-  claim if old @penalty > 0 and old @steps < max_steps { @steps > old @steps }
+  claim if old @penalty > old @forced and old @steps < max_steps { @steps > old @steps }
 
   for round in 0..moves_per_shake {
     invariant @steps >= old @steps + steps_per_pick * Search.pick_move.calls.size

@@ -91,3 +91,16 @@ test "the last cars of a long day are repaired in as few steps as if they were a
   plan = arrange_within(cars, car_limits, pins, [], options)
   expect plan.violations == [] and keeps(plan.order, pins)
 }
+
+test "it stops when only pinned items crowd the line, however many steps it may take" {
+  cars = batch("e e - - - - -") + tight_cars()
+  pins = List.filled_by(7, item => pin(item, item))
+  plan = arrange_within(cars, car_limits, pins, [], Options { max_steps: Size.largest() })
+  expect plan.violations.map(window => (window.start, window.count)) == [(0, 2)]
+}
+
+test "it stops at once if every item is pinned" {
+  pins = [pin(0, 1), pin(1, 0), pin(2, 2)]
+  plan = arrange_within(batch("a a -"), car_limits, pins, [], Options { max_steps: Size.largest() })
+  expect plan.order == [1, 0, 2] and plan.violations.size == 1
+}
