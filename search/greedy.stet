@@ -73,9 +73,12 @@ pub fn first_sequence(groups: [Group], limits: [Limit], tail: [Traits]) -> List<
 
     prove any count in unplaced { count > 0 }
     group = if is_ranged {
-      best_of(candidates(place, open, unplaced, groups), groups, scores)
+      // Going by tightness alone would use up the demanding items that could wait, and leave those
+      // that can't to come due together.
+      choices = candidates(place, open, unplaced, groups)
+      best_of(choices, groups, scores, last => 1.0 / F64(last - place + 1))
     } else {
-      best_of(open, groups, scores)
+      best_of(open, groups, scores, _ => 1.0)
     }
 
     sequence.push(group)
@@ -114,8 +117,8 @@ fn candidates(place: Size, open: [Size], unplaced: [Int], groups: [Group]) -> Li
   found
 }
 
-// The first of equal groups wins, so the one that's due soonest does.
-fn best_of(choices: [Size], groups: [Group], scores: [Score]) -> Size {
+// A group's tightness is scaled by the `urgency` of its last place. The first of equal groups wins.
+fn best_of(choices: [Size], groups: [Group], scores: [Score], urgency: fn(Size) -> F64) -> Size {
   proved require choices.all(group => group < groups.size)
   proved require every group in groups { are_limits(group.limits, scores.size) }
   proved require scores.size <= max_limits,
@@ -131,6 +134,7 @@ fn best_of(choices: [Size], groups: [Group], scores: [Score]) -> Size {
       score.tightness += scores[limit].tightness
     }
 
+    score.tightness *= urgency(groups[group].places.last)
     if at == 0 or score.beats(best) { (choice, best) = (group, score) }
   }
 

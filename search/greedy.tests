@@ -37,3 +37,7 @@ test "a place is kept free for an item that can't have an earlier one" {
   ranges = [Range { item: 0, latest: 1 }, Range { item: 3, earliest: 1, latest: 1 }]
   expect first_order(ranges)[..2] == [0, 3]
 }
+
+test "an item that's due soon goes before a tighter one that can wait" {
+  expect first_order([Range { item: 3, latest: 1 }])[0] == 3
+}
