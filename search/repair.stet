@@ -25,6 +25,11 @@ const moves_per_shake = 3
 // Choosing a move takes about as long as looking at this many windows.
 const steps_per_pick = 20
 
+// Ranges can put each item in a group of its own. Thousands of groups don't fit in the processor's
+// cache, and then a move takes up to this many steps longer.
+const most_lookup_steps = 30
+const groups_per_lookup_step = 300
+
 // Adding a window to a large set of suspects takes about as long as looking at this many.
 const steps_per_suspect = 8
 
@@ -273,15 +278,23 @@ fn Search.pick_move(edit self) -> Move? {
   require @steps < Size.largest()
   proved require @penalty > 0
   claim if result is some(move) { move.last < @sequence.size }
-  claim @steps == old @steps + steps_per_pick
+  claim @steps == old @steps + steps_per_pick + @lookup_steps()
 
-  @steps += steps_per_pick
+  @steps += steps_per_pick + @lookup_steps()
   var place = if @rng.chance(0.5) { @pick_culprit() } else { @pick_place() }
   if @leeway is not none and @places_at(place).is_pin() { place = @pick_place() }
   other = try @pick_partner(place)
   if @leeway is not none and not @may_trade(place, other) { return none }
   kind: MoveKind = if @rng.chance(swap_share) { :swap } else { :reversal }
   Move { kind, first: min(place, other), last: max(place, other) }
+}
+
+fn Search.lookup_steps(self) -> Size {
+  if @leeway is none {
+    0
+  } else {
+    min(@groups.size / groups_per_lookup_step, most_lookup_steps)
+  }
 }
 
 fn Search.pick_place(edit self) -> Size {
