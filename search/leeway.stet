@@ -9,8 +9,9 @@ import ../allowed { Stretch }
 import ./groups { Group }
 
 // `movable` has the places whose items aren't pinned, in rising order. No move changes which those
-// are. `rank[place]` is how many of them come before a place, or before the batch's end.
-pub type Leeway { movable: List<Size>, rank: List<Size> }
+// are. `rank[place]` is how many of them come before a place, or before the batch's end. `pairs`
+// counts each item once for each movable place that it's allowed.
+pub type Leeway { movable: List<Size>, rank: List<Size>, pub readonly pairs: i128 }
 
 // Some item has to be free to move.
 pub fn Leeway.new(sequence: [Size], groups: [Group]) -> Leeway {
@@ -20,18 +21,13 @@ pub fn Leeway.new(sequence: [Size], groups: [Group]) -> Leeway {
     rank.push(movable.size)
   }
 
-  Leeway { movable, rank }
-}
-
-// The pairs of an item and a place that it's allowed, leaving out the pinned ones.
-pub fn Leeway.pair_count(self, groups: [Group]) -> i128 {
   var pairs: i128 = 0
-  for group in groups {
-    places = @rank[group.places.last + 1] - @rank[group.places.first]
-    pairs += i128(group.members.size) * places
+  for group in sequence {
+    places = groups[group].places
+    pairs += rank[places.last + 1] - rank[places.first]
   }
 
-  pairs
+  Leeway { movable, rank, pairs }
 }
 
 pub fn Leeway.pick_place(self, edit rng: random.Rng) -> Size { @movable[rng.below(@movable.size)] }

@@ -38,4 +38,4 @@ test "a partner is in the item's own places, and pins don't count against its re
   expect partners(2, 1, 3, 6) == []
 }
 
-expect sample().pair_count(grouped()) == 3 * 4 + 1
+expect sample().pairs == 3 * 4 + 1

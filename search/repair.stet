@@ -85,7 +85,7 @@ pub fn repair(
   claim before Search.run(_, given) { given == max_steps }
   claim before Search.pick_move(_) { steps_per_pick * Search.pick_move.calls.size < max_steps }
 
-  if groups.size < 2 or groups.all(group => group.places.is_pin()) { return sequence }
+  if groups.count(group => not group.places.is_pin()) < 2 { return sequence }
 
   penalty = penalty_of(sequence, groups, limits, tail)
   if penalty == 0 { return sequence }
@@ -229,8 +229,7 @@ fn Search.descend(edit self, max_steps: Size) {
   claim @steps >= old @steps
   claim @steps >= old @steps + steps_per_pick * Search.pick_move.calls.size
 
-  pairs =
-    @leeway.map(leeway => leeway.pair_count(@groups)) else i128(@sequence.size) * @sequence.size
+  pairs = @leeway?.pairs else i128(@sequence.size) * @sequence.size
   var since_gain = 0
   while @should_go_on(max_steps) {
     decreases max_steps - @steps

@@ -93,9 +93,24 @@ fn check_refusal() {
   panic("the day was meant to be overbooked")
 }
 
+// Only two cars can move, so the search gets stuck and starts over every few moves.
+fn check_nearly_pinned() {
+  var items = List<Traits>.filled(size, ["A"])
+  items[0] = ["A", "B"]
+  ranges = List.filled_by(size, item => {
+    if item < 2 { Range { item, latest: 1 } } else { Range { item, earliest: item, latest: item } }
+  })
+
+  start = Clock.monotonic()
+  plan = arrange_anyway_within(items, limits, ranges)
+  finish("a day that can't fit, with all but two cars pinned", start)
+  check_kept(plan, ranges)
+}
+
 fn main() {
   check_day()
   check_refusal()
+  check_nearly_pinned()
   check_hopeless(20)
   check_hopeless(5_000)
 }

@@ -1,4 +1,4 @@
-import spacing { Options, Traits, arrange, arrange_anyway, arrange_within, violations }
+import spacing { Options, Range, Traits, arrange, arrange_anyway, arrange_within, violations }
 import ./helpers { batch, expect_honest, keeps, limit, pin }
 
 const car_limits = [
@@ -99,8 +99,8 @@ test "it stops when only pinned items crowd the line, however many steps it may 
   expect plan.violations.map(window => (window.start, window.count)) == [(0, 2)]
 }
 
-test "it stops at once if every item is pinned" {
-  pins = [pin(0, 1), pin(1, 0), pin(2, 2)]
+test "it stops at once if the pins leave nothing to choose" {
+  pins = [pin(0, 1), pin(2, 2)] + each([pin(1, 0)], List<Range>())
   plan = arrange_within(batch("a a -"), car_limits, pins, [], Options { max_steps: Size.largest() })
   expect plan.order == [1, 0, 2] and plan.violations.size == 1
 }
