@@ -6,7 +6,7 @@ pub module
 must only panic explicitly
 must terminate
 
-import ./allowed { Stretch, anywhere }
+import ./allowed { Stretch, anywhere, have_places, name_items, permits }
 import ./booking
 import ./limits as words
 import ./recount
@@ -123,7 +123,9 @@ pub fn arrange_anyway(
   claim before too_large() { is_too_large(items, limits, tail) }
 
   check_traits(items, limits, tail)
-  make_plan(items, limits, anywhere(items.size), tail, options)
+  places = anywhere(items.size)
+  proof booking.anywhere_has_room(places)
+  make_plan(items, limits, places, tail, options)
 }
 
 // Like `arrange`, but keeps each item within all of its ranges, even if that crowds a window. If no
@@ -138,6 +140,39 @@ pub fn arrange_within(
   tail: [Traits] = [],
   options: Options = Options {},
 ) -> Plan fails NoLimit | NoSuchItem | NoPlace | Overbooked | TooCommon uses nothing {
+  spec size = items.size
+  spec has_limits = have_limits(tail + items, limits)
+
+  claim if succeeds {
+    is_honest(result, items, limits, tail) and keeps(result.order, ranges)
+  }
+
+  claim (fails NoLimit(_)) == not has_limits
+  claim if fails NoLimit(refusal) { lacks_limit(refusal.name, tail + items, limits) }
+  claim (fails NoSuchItem(_)) == (has_limits and not name_items(ranges, size))
+  claim if fails NoSuchItem(refusal) { allowed.is_first_stray(refusal.item, size, ranges) }
+  claim (fails NoPlace(_))
+    == (has_limits and name_items(ranges, size) and not have_places(size, ranges))
+  claim if fails NoPlace(refusal) { allowed.is_first_placeless(refusal.item, size, ranges) }
+  claim (fails Overbooked(_))
+    == (has_limits
+      and name_items(ranges, size)
+      and have_places(size, ranges)
+      and booking.any_overbooked(size, ranges))
+  claim if fails Overbooked(refusal) { booking.is_first_overbooked(refusal, size, ranges) }
+  claim if fails NoSuchItem(_) or fails NoPlace(_) or fails Overbooked(_) {
+    no_order_keeps(size, ranges)
+  }
+
+  claim (fails TooCommon(_))
+    == (has_limits and booking.is_bookable(size, ranges) and any_too_common(items, limits, tail))
+  claim if fails TooCommon(refusal) { room.are_shortages(refusal.shortages, items, limits, tail) }
+  claim if fails TooCommon(_) { nothing_fits(items, limits, tail) }
+  claim if fails { search never called }
+  claim before repair.Search.pick_move(_) { may_move_again(options) }
+  claim never panics except [too_large]
+  claim before too_large() { is_too_large(items, limits, tail) }
+
   found = shortages(items, limits, tail)
   places = checked_places(items.size, ranges)
   if not found.is_empty() { fail TooCommon { shortages: found } }
@@ -152,6 +187,35 @@ pub fn arrange_anyway_within(
   tail: [Traits] = [],
   options: Options = Options {},
 ) -> Plan fails NoLimit | NoSuchItem | NoPlace | Overbooked uses nothing {
+  spec size = items.size
+  spec has_limits = have_limits(tail + items, limits)
+
+  claim if succeeds {
+    is_honest(result, items, limits, tail) and keeps(result.order, ranges)
+  }
+
+  claim (fails NoLimit(_)) == not has_limits
+  claim if fails NoLimit(refusal) { lacks_limit(refusal.name, tail + items, limits) }
+  claim (fails NoSuchItem(_)) == (has_limits and not name_items(ranges, size))
+  claim if fails NoSuchItem(refusal) { allowed.is_first_stray(refusal.item, size, ranges) }
+  claim (fails NoPlace(_))
+    == (has_limits and name_items(ranges, size) and not have_places(size, ranges))
+  claim if fails NoPlace(refusal) { allowed.is_first_placeless(refusal.item, size, ranges) }
+  claim (fails Overbooked(_))
+    == (has_limits
+      and name_items(ranges, size)
+      and have_places(size, ranges)
+      and booking.any_overbooked(size, ranges))
+  claim if fails Overbooked(refusal) { booking.is_first_overbooked(refusal, size, ranges) }
+  claim if fails NoSuchItem(_) or fails NoPlace(_) or fails Overbooked(_) {
+    no_order_keeps(size, ranges)
+  }
+
+  claim if fails { search never called }
+  claim before repair.Search.pick_move(_) { may_move_again(options) }
+  claim never panics except [too_large]
+  claim before too_large() { is_too_large(items, limits, tail) }
+
   check_traits(items, limits, tail)
   make_plan(items, limits, checked_places(items.size, ranges), tail, options)
 }
@@ -191,7 +255,21 @@ pub fn shortages(items: [Traits], limits: [Limit], tail: [Traits] = []) -> List<
 
 // Each item's allowed places, if some order keeps them all.
 fn checked_places(size: Size, ranges: [Range]) -> List<Stretch> {
+  claim if succeeds {
+    allowed.are_places(result, size, ranges) and booking.can_place(result, size)
+  }
+
+  claim succeeds == booking.is_bookable(size, ranges)
+  claim (fails NoSuchItem(_)) == not name_items(ranges, size)
+  claim if fails NoSuchItem(refusal) { allowed.is_first_stray(refusal.item, size, ranges) }
+  claim (fails NoPlace(_)) == (name_items(ranges, size) and not have_places(size, ranges))
+  claim if fails NoPlace(refusal) { allowed.is_first_placeless(refusal.item, size, ranges) }
+  claim if fails Overbooked(refusal) { booking.is_first_overbooked(refusal, size, ranges) }
+  claim if fails { no_order_keeps(size, ranges) }
+
+  proof kept_ranges_are_bookable(size, ranges)
   places = allowed.places(size, ranges)
+  proof booking.places_match_ranges(places, size, ranges)
   booking.check(places)
   places
 }
@@ -203,7 +281,12 @@ fn make_plan(
   tail: [Traits],
   options: Options,
 ) -> Plan {
+  proved require booking.can_place(places, items.size)
+  claim is_honest(result, items, limits, tail)
+  claim every place, item in result.order { places[item].first <= place <= places[item].last }
+
   order = search(items, limits, places, tail, options)
+  prove every item in order { item < items.size }
   batch = order.map(item => items[item])
   Plan { order, violations: recount.violations(tail + batch, tail.size, limits) }
 }
@@ -215,7 +298,9 @@ fn search(
   tail: [Traits],
   options: Options,
 ) -> List<Size> {
+  proved require booking.can_place(places, items.size)
   claim groups.is_each_once(result, items.size)
+  claim every place, item in result { places[item].first <= place <= places[item].last }
   claim before repair.repair(max_steps: given) {
     if options.max_steps is some(wanted) { given == wanted } else { given <= most_default_steps }
   }
@@ -260,6 +345,17 @@ pub spec fn is_honest(plan: Plan, items: [Traits], limits: [Limit], tail: [Trait
     and plan.violations.is_empty() == fits(batch, limits, tail)
 }
 
+// Each range names one of the order's items, and each item is within all of its ranges.
+pub spec fn keeps(order: [Size], ranges: [Range]) -> Bool {
+  name_items(ranges, order.size) and every place, item in order { permits(ranges, item, place) }
+}
+
+pub spec fn no_order_keeps(size: Int, ranges: [Range]) -> Bool {
+  every order: [Size] {
+    if groups.is_each_once(order, size) { not keeps(order, ranges) }
+  }
+}
+
 pub spec fn have_limits(items: [Traits], limits: [Limit]) -> Bool {
   every item in items {
     every name in item {
@@ -300,4 +396,20 @@ pub spec fn nothing_fits(items: [Traits], limits: [Limit], tail: [Traits]) -> Bo
 proof fn too_common_spoils(name: Text, items: [Traits], limits: [Limit], tail: [Traits]) {
   require room.is_too_common(name, items, limits, tail)
   claim nothing_fits(items, limits, tail)
+}
+
+proof fn kept_ranges_are_bookable(size: Int, ranges: [Range]) {
+  claim booking.is_bookable(size, ranges) or no_order_keeps(size, ranges)
+
+  prove every order: [Size] {
+    if groups.is_each_once(order, size) and keeps(order, ranges) {
+      booking.is_bookable(size, ranges)
+    }
+  } by {
+    prove every item in 0..size {
+      any other in order { other == item }
+    }
+
+    booking.an_order_books(order, ranges)
+  }
 }

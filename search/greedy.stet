@@ -1,12 +1,16 @@
 // Makes the first sequence, from front to back. Of the groups that may have a place, it goes to the
 // one that crowds it least, and among those, to the one whose traits are tightest.
 
+part proofs/greedy
+
 must not panic
 
+import ../allowed { Stretch }
+import ../booking { is_within }
 import ../limits { Limit, Traits }
 import ./groups {
-  Group, are_groups, are_limits, few_limits_apply, has_ranges, is_rising, is_sequence_of,
-  item_count,
+  Group, are_by_last_place, are_free, are_groups, are_limits, booked_by, few_limits_apply,
+  has_ranges, is_in_place, is_rising, is_sequence_of, item_count,
 }
 import ./sizes { max_limits, max_places }
 
@@ -17,13 +21,14 @@ type Progress { limit: Limit, recent: Deque<Int>, left: Int }
 // What it would mean to put a trait, or all of a group's traits, in the next place.
 type Score { crowding: Int = 0, tightness: F64 = 0.0 }
 
-// Returns the group for each place. No stretch may be overbooked.
+// Returns the group for each place.
 pub fn first_sequence(groups: [Group], limits: [Limit], tail: [Traits]) -> List<Size> {
   spec size = item_count(groups)
 
   proved require are_groups(groups, size, limits.size)
   proved require tail.size + size <= max_places, limits.size <= max_limits
-  claim is_sequence_of(result, groups)
+  proved require can_be_placed(groups, size)
+  claim is_sequence_of(result, groups) and is_in_place(result, groups)
 
   var progress = limits.map(limit => Progress.new(limit, tail))
   for at, group in groups {
@@ -50,8 +55,11 @@ pub fn first_sequence(groups: [Group], limits: [Limit], tail: [Traits]) -> List<
   var unplaced = groups.map(group => group.members.size)
   var open = List<Size>.filled_by(groups.size, group => group)
   var sequence = List<Size>(), scores = List.filled(limits.size, Score {})
-  is_ranged = has_ranges(groups, unplaced.sum())
-  for place in 0..unplaced.sum() {
+  prove unplaced.sum() == size and every count in unplaced { count >= 0 }
+  batch_size = unplaced.sum()
+  is_ranged = has_ranges(groups, batch_size)
+  proof starts_on_time(unplaced, groups, size)
+  for place in 0..batch_size {
     invariant progress.size == limits.size, scores.size == limits.size, unplaced.size == groups.size
     invariant sequence.size == place, sequence.all(group => group < groups.size)
     invariant unplaced.sum() == size - place
@@ -62,6 +70,7 @@ pub fn first_sequence(groups: [Group], limits: [Limit], tail: [Traits]) -> List<
     invariant is_rising(open), open.all(group => group < groups.size)
     invariant every at, count in unplaced { count >= 0 and open.has(at) == (count > 0) }
     invariant every one in progress { one.is_within(tail.size + place) }
+    invariant is_in_place(sequence, groups), is_on_time(unplaced, groups, place)
 
     for limit in 0..limits.size {
       invariant progress.size == limits.size, scores.size == limits.size
@@ -76,11 +85,13 @@ pub fn first_sequence(groups: [Group], limits: [Limit], tail: [Traits]) -> List<
       // Going by tightness alone would use up the demanding items that could wait, and leave those
       // that can't to come due together.
       choices = candidates(place, open, unplaced, groups)
-      best_of(choices, groups, scores, last => 1.0 / F64(last - place + 1))
+      best_of(choices, groups, scores, places => 1.0 / (F64(places.last) - F64(place) + 1.0))
     } else {
+      proof any_may_go_next(unplaced, groups, place, size)
       best_of(open, groups, scores, _ => 1.0)
     }
 
+    proof stays_on_time(unplaced, groups, place, group)
     sequence.push(group)
     for done, limit in groups[group].limits {
       invariant progress.size == limits.size
@@ -93,32 +104,59 @@ pub fn first_sequence(groups: [Group], limits: [Limit], tail: [Traits]) -> List<
     }
 
     unplaced[group] -= 1
-    if unplaced[group] == 0 {
-      _ = open.remove(open.partition_point(other => other < group))
-    }
+    if unplaced[group] == 0 { close(edit open, group) }
   }
 
   sequence
 }
 
+fn close(edit open: List<Size>, group: Size) {
+  proved require is_rising(open), open.has(group)
+  claim is_rising(open)
+  claim every other: Size {
+    open.has(other) == ((old open).has(other) and other != group)
+  }
+
+  _ = open.remove(open.partition_point(other => other < group))
+}
+
 // The open groups that are allowed this place, and would leave a place for every other item.
 // Without ranges, that's all of them.
 fn candidates(place: Size, open: [Size], unplaced: [Int], groups: [Group]) -> List<Size> {
+  spec size = place + unplaced.sum()
+
+  proved require can_be_placed(groups, size), is_on_time(unplaced, groups, place)
+  proved require unplaced.size == groups.size, is_rising(open), open.size > 0, size <= max_places
+  proved require open.all(group => group < groups.size)
+  proved require every at, count in unplaced { count >= 0 and open.has(at) == (count > 0) }
+  claim result.size > 0 and every group in result { may_go_next(unplaced, groups, place, group) }
+
   var found = List<Size>(), due = 0
-  for group in open {
+  spec var next = 0
+  for at, group in open {
+    invariant next == if at == 0 { 0 } else { open[at - 1] + 1 }
+    invariant due == unplaced[..next].sum(), has_slack(unplaced, groups, place, next)
+    invariant every other in found { may_go_next(unplaced, groups, place, other) }
+    invariant found.size > 0 or none_has_started(unplaced, groups, place, next)
+
+    prove every other in next..group { unplaced[other] == 0 }
+    proof skips_none(unplaced, next, group)
+    proof waiting_leaves_slack(unplaced, groups, place, group, size)
+    spec next = group + 1
     places = groups[group].places
     if places.first <= place { found.push(group) }
 
     // If the items so far need every place up to their last, no later group can have this one.
     due += unplaced[group]
-    if place + due > places.last { break }
+    if place + due > places.last { return found }
   }
 
+  proof last_has_no_slack(unplaced, groups, place, open[open.size - 1], size)
   found
 }
 
-// A group's tightness is scaled by the `urgency` of its last place. The first of equal groups wins.
-fn best_of(choices: [Size], groups: [Group], scores: [Score], urgency: fn(Size) -> F64) -> Size {
+// A group's tightness is scaled by the `urgency` of its places. The first of equal groups wins.
+fn best_of(choices: [Size], groups: [Group], scores: [Score], urgency: fn(Stretch) -> F64) -> Size {
   proved require choices.all(group => group < groups.size)
   proved require every group in groups { are_limits(group.limits, scores.size) }
   proved require scores.size <= max_limits,
@@ -134,7 +172,7 @@ fn best_of(choices: [Size], groups: [Group], scores: [Score], urgency: fn(Size) 
       score.tightness += scores[limit].tightness
     }
 
-    score.tightness *= urgency(groups[group].places.last)
+    score.tightness *= urgency(groups[group].places)
     if at == 0 or score.beats(best) { (choice, best) = (group, score) }
   }
 
@@ -185,4 +223,15 @@ fn Progress.add(edit self, place: Size) {
 // It has counted no more than `places` items.
 spec fn Progress.is_within(self, places: Int) -> Bool {
   @recent.size <= places and @left >= -places
+}
+
+// The groups are in the order that they're due, and overbook no stretch of `size` places.
+pub spec fn can_be_placed(groups: [Group], size: Int) -> Bool {
+  opaque
+
+  are_by_last_place(groups)
+    and (every group in groups { group.places.last < size })
+    and every last in 0..size {
+      every first in 0..last + 1 { booked_by(groups, first, last) <= last - first + 1 }
+    }
 }

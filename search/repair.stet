@@ -9,7 +9,8 @@ import random
 import ../allowed { Stretch }
 import ../limits { Limit, Traits }
 import ./groups {
-  Group, are_groups, few_limits_apply, given_sequence, has_ranges, is_sequence_of, keeps_ranges,
+  Group, are_free, is_in_place, are_groups, few_limits_apply, given_sequence, has_ranges,
+  is_sequence_of, keeps_ranges,
 }
 import ./leeway { Leeway }
 import ./sizes { max_limits, max_places }
@@ -63,6 +64,13 @@ type Search {
   claim @groups.all(group => group.limits.size <= max_limits)
   claim @touched.size <= 2 * max_limits and @touched.all(limit => limit < @tallies.size)
   claim @tallies.size <= max_limits and @tallies.all(tally => tally.batch_size() == @sequence.size)
+  claim @groups.all(group => group.places.last < @sequence.size)
+  claim if @leeway is some(leeway) { leeway.batch_size() == @sequence.size }
+
+  // Every item is in a place that it's allowed, and only pins can force a penalty.
+  claim is_in_place(@sequence, @groups)
+  claim @leeway is not none or are_free(@groups, @sequence.size)
+  claim @forced >= 0 and (@forced == 0 or @groups.any(group => group.places.is_pin()))
 
   // While there's a penalty, a crowded window can be found among the suspects.
   claim @penalty == @tallies.sum(tally => tally.penalty)
@@ -80,8 +88,8 @@ pub fn repair(
   seed: Int,
   max_steps: Size,
 ) -> List<Size> {
-  proved require can_search(sequence, groups, limits, tail)
-  claim is_sequence_of(result, groups)
+  proved require can_search(sequence, groups, limits, tail), is_in_place(sequence, groups)
+  claim is_sequence_of(result, groups) and is_in_place(result, groups)
   claim before Search.run(_, given) { given == max_steps }
   claim before Search.pick_move(_) { steps_per_pick * Search.pick_move.calls.size < max_steps }
 
@@ -101,6 +109,7 @@ pub fn repair(
 // The penalty of the pinned items alone, which the others can only add to.
 fn forced_penalty(sequence: [Size], groups: [Group], limits: [Limit], tail: [Traits]) -> Penalty {
   proved require can_search(sequence, groups, limits, tail) and groups.size >= 2
+  claim result >= 0 and (result == 0 or groups.any(group => group.places.is_pin()))
 
   if not groups.any(group => group.places.is_pin()) { return 0 }
   only_pins =
@@ -111,6 +120,7 @@ fn forced_penalty(sequence: [Size], groups: [Group], limits: [Limit], tail: [Tra
 // Unlike a search, this holds only one limit's counts at a time.
 fn penalty_of(sequence: [Size], groups: [Group], limits: [Limit], tail: [Traits]) -> Penalty {
   proved require can_search(sequence, groups, limits, tail) and groups.size >= 2
+  claim result >= 0
 
   var penalty: Penalty = 0
   for limit, places in places_by_limit(sequence, groups, limits.size) {
@@ -158,7 +168,7 @@ fn Search.run(edit self, max_steps: Size) -> List<Size> {
   }
 
   claim @penalty <= @forced or @steps >= max_steps
-  claim is_sequence_of(result, old @groups)
+  claim is_sequence_of(result, old @groups) and is_in_place(result, old @groups)
 
   var best = @sequence, best_penalty = @penalty
   loop {
@@ -182,6 +192,7 @@ fn Search.new(
   seed: Int,
 ) -> Search {
   proved require can_search(sequence, groups, limits, tail) and groups.size >= 2
+  proved require is_in_place(sequence, groups), groups.any(group => not group.places.is_pin())
   claim result.steps >= 0 and result.groups == groups
 
   prove every group in groups { group.limits.size <= max_limits } by {
@@ -297,6 +308,8 @@ fn Search.lookup_steps(self) -> Size {
 }
 
 fn Search.pick_place(edit self) -> Size {
+  claim result < @sequence.size
+
   if @leeway is some(leeway) { leeway.pick_place(edit @rng) } else { @rng.below(@sequence.size) }
 }
 
@@ -341,6 +354,7 @@ fn Search.pick_culprit(edit self) -> Size {
 fn Search.is_allowed(edit self, move: Move) -> Bool {
   require move.last < @sequence.size
   claim @steps >= old @steps
+  claim if result { @keeps_places(move) }
 
   if @leeway is none { return true }
 
@@ -352,6 +366,13 @@ fn Search.is_allowed(edit self, move: Move) -> Bool {
   }
 
   for depth in 0..pairs {
+    invariant @steps >= old @steps
+    invariant every place in move.first..move.last + 1 {
+      if place < move.first + depth or place > move.last - depth {
+        @places_at(place).has(move.first + move.last - place)
+      }
+    }
+
     spend(edit @steps, steps_per_pair)
     if not @may_trade(move.first + depth, move.last - depth) { return false }
   }
@@ -360,11 +381,17 @@ fn Search.is_allowed(edit self, move: Move) -> Bool {
 }
 
 fn Search.may_trade(self, one: Size, other: Size) -> Bool {
+  require one < @sequence.size, other < @sequence.size
+
   @places_at(one).has(other) and @places_at(other).has(one)
 }
 
 // The allowed places of the item that's now at this one.
-fn Search.places_at(self, place: Size) -> Stretch { @groups[@sequence[place]].places }
+fn Search.places_at(self, place: Size) -> Stretch {
+  require place < @sequence.size
+
+  @groups[@sequence[place]].places
+}
 
 // Sets `touched` to the limits whose items the move shifts.
 fn Search.find_touched(edit self, move: Move) {
@@ -410,6 +437,7 @@ fn Search.is_no_worse(edit self, move: Move) -> Bool {
 
 fn Search.apply(edit self, move: Move) {
   require move.last < @sequence.size
+  proved require @keeps_places(move)
   claim @steps >= old @steps
 
   distance = move.last - move.first
@@ -488,6 +516,17 @@ pub spec fn can_search(sequence: [Size], groups: [Group], limits: [Limit], tail:
     and is_sequence_of(sequence, groups)
     and tail.size + sequence.size <= max_places
     and limits.size <= max_limits
+}
+
+// Each item that the move shifts is allowed its new place.
+spec fn Search.keeps_places(self, move: Move) -> Bool {
+  require move.last < @sequence.size
+
+  every place in move.first..move.last + 1 {
+    if move.kind is :reversal or place == move.first or place == move.last {
+      @groups[@sequence[place]].places.has(move.first + move.last - place)
+    }
+  }
 }
 
 spec fn are_windows(suspects: Set<Window>, tallies: [Tally]) -> Bool {
