@@ -77,9 +77,6 @@ fn items_within(allowed: [Stretch], first: Size, last: Size) -> List<Size> {
 
   var items = List<Size>()
   for item, places in allowed {
-    invariant items == range_list(0, item).filter(other => is_within(allowed[other], first, last))
-    invariant items.size == booked(allowed[..item], first, last)
-
     if first <= places.first and places.last <= last { items.push(item) }
   }
 

@@ -143,10 +143,8 @@ pub fn arrange_within(
   spec size = items.size
   spec has_limits = have_limits(tail + items, limits)
 
-  claim if succeeds {
-    is_honest(result, items, limits, tail) and keeps(result.order, ranges)
-  }
-
+  claim if succeeds { is_honest(result, items, limits, tail) }
+  claim if succeeds { keeps(result.order, ranges) }
   claim (fails NoLimit(_)) == not has_limits
   claim if fails NoLimit(refusal) { lacks_limit(refusal.name, tail + items, limits) }
   claim (fails NoSuchItem(_)) == (has_limits and not name_items(ranges, size))
@@ -176,6 +174,9 @@ pub fn arrange_within(
   found = shortages(items, limits, tail)
   places = checked_places(items.size, ranges)
   if not found.is_empty() { fail TooCommon { shortages: found } }
+
+  // This step only makes the proof quicker.
+  prove tail.size + items.size <= 1 << 48
   make_plan(items, limits, places, tail, options)
 }
 
@@ -190,10 +191,8 @@ pub fn arrange_anyway_within(
   spec size = items.size
   spec has_limits = have_limits(tail + items, limits)
 
-  claim if succeeds {
-    is_honest(result, items, limits, tail) and keeps(result.order, ranges)
-  }
-
+  claim if succeeds { is_honest(result, items, limits, tail) }
+  claim if succeeds { keeps(result.order, ranges) }
   claim (fails NoLimit(_)) == not has_limits
   claim if fails NoLimit(refusal) { lacks_limit(refusal.name, tail + items, limits) }
   claim (fails NoSuchItem(_)) == (has_limits and not name_items(ranges, size))
@@ -406,10 +405,6 @@ proof fn kept_ranges_are_bookable(size: Int, ranges: [Range]) {
       booking.is_bookable(size, ranges)
     }
   } by {
-    prove every item in 0..size {
-      any other in order { other == item }
-    }
-
     booking.an_order_books(order, ranges)
   }
 }

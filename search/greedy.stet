@@ -136,10 +136,8 @@ fn candidates(place: Size, open: [Size], unplaced: [Int], groups: [Group]) -> Li
   for at, group in open {
     invariant next == if at == 0 { 0 } else { open[at - 1] + 1 }
     invariant due == unplaced[..next].sum(), has_slack(unplaced, groups, place, next)
-    invariant every other in found { may_go_next(unplaced, groups, place, other) }
     invariant found.size > 0 or none_has_started(unplaced, groups, place, next)
 
-    prove every other in next..group { unplaced[other] == 0 }
     proof skips_none(unplaced, next, group)
     proof waiting_leaves_slack(unplaced, groups, place, group, size)
     spec next = group + 1

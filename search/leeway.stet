@@ -26,9 +26,6 @@ pub fn Leeway.new(sequence: [Size], groups: [Group]) -> Leeway {
 
   var movable = List<Size>(), rank: List<Size> = [0]
   for place, group in sequence {
-    invariant rank.size == place + 1, rank[place] == movable.size
-    invariant every count in rank { count <= movable.size }
-    invariant every at, found in movable { found < place and rank[found] == at }
     invariant movable.size > 0 or every other in sequence[..place] { groups[other].places.is_pin() }
 
     if not groups[group].places.is_pin() { movable.push(place) }

@@ -366,7 +366,7 @@ fn Search.is_allowed(edit self, move: Move) -> Bool {
   }
 
   for depth in 0..pairs {
-    invariant @steps >= old @steps
+    // The items outside the pairs that are left may have their mirror places.
     invariant every place in move.first..move.last + 1 {
       if place < move.first + depth or place > move.last - depth {
         @places_at(place).has(move.first + move.last - place)

@@ -49,12 +49,6 @@ proof fn stays_on_time(unplaced: [Int], groups: [Group], place: Int, group: Int)
   require is_on_time(unplaced, groups, place), may_go_next(unplaced, groups, place, group)
   claim place <= groups[group].places.last
   claim is_on_time(unplaced.with_item_at(group, unplaced[group] - 1), groups, place + 1)
-
-  after = unplaced.with_item_at(group, unplaced[group] - 1)
-  prove unplaced[..group].sum() >= 0
-  prove every end in 0..unplaced.size + 1 {
-    after[..end].sum() == unplaced[..end].sum() - Int(group < end)
-  }
 }
 
 // Without ranges, everything is due at the end.
@@ -63,12 +57,6 @@ proof fn any_may_go_next(unplaced: [Int], groups: [Group], place: Int, size: Int
   require place >= 0, place + unplaced.sum() == size
   claim every group, count in unplaced {
     if count > 0 { may_go_next(unplaced, groups, place, group) }
-  }
-
-  prove every group in 0..unplaced.size {
-    every at in 0..group { unplaced[..at + 1].sum() + unplaced[group] <= unplaced.sum() }
-  } by {
-    prove unplaced[at + 1..group].sum() >= 0 and unplaced[group + 1..].sum() >= 0
   }
 }
 
@@ -91,8 +79,6 @@ proof fn last_has_no_slack(unplaced: [Int], groups: [Group], place: Int, group: 
   require 0 <= group < groups.size, groups.size == unplaced.size, unplaced[group] > 0
   require every at in group + 1..unplaced.size { unplaced[at] == 0 }
   claim not has_slack(unplaced, groups, place, group + 1)
-
-  skips_none(unplaced, group + 1, unplaced.size)
 }
 
 proof fn left_are_booked(unplaced: [Int], groups: [Group], end: Int, first: Int, last: Int) {
@@ -106,7 +92,6 @@ proof fn left_are_booked(unplaced: [Int], groups: [Group], end: Int, first: Int,
   claim booked_by(groups[..end], first, last) <= booked_by(groups, first, last)
 
   if end > 0 { left_are_booked(unplaced, groups, end - 1, first, last) }
-  prove booked_by(groups[end..], first, last) >= 0
 }
 
 proof fn skips_none(unplaced: [Int], from: Int, to: Int) {

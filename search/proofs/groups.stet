@@ -33,13 +33,7 @@ proof fn one_more_taken(groups: [Group], used: [Int], group: Int) {
   }
 
   last = groups.size - 1
-  after = used.with_item_at(group, used[group] + 1)
-  if group < last {
-    one_more_taken(groups[..last], used[..last], group)
-    prove after[..last] == used[..last].with_item_at(group, used[group] + 1)
-  } else {
-    prove after[..last] == used[..last]
-  }
+  if group < last { one_more_taken(groups[..last], used[..last], group) }
 }
 
 proof fn all_taken(groups: [Group], used: [Int]) {
