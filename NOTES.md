@@ -26,6 +26,7 @@ None.
 - An item's allowed places are those of the batch that all of its ranges permit, both ends included. A range never reaches into the tail, so an earliest place below 0 rules out nothing, and a latest place below 0 rules out everything.
 - Ranges outrank limits. Crowding that they force is listed like any other.
 - Of several refusals, the first of these is given: a trait has no limit; a range names no item (the first such range); an item has no allowed place (the first such item); a stretch is overbooked (the one that ends first, and of those the shortest); a trait is too common.
+- Calls with no ranges can't fail in any new way, so ranges have calls of their own.
 - Whether a trait is too common takes no account of ranges.
 - A day of 10,000 cars with five options, each with its own range, is planned or refused in under ten seconds.
 

@@ -28,6 +28,8 @@ An item is the list of its traits, and `plan.order` gives positions in your list
 |-|-|
 | `arrange(items, limits, tail, options)` | Returns an `order`, and the `violations` that are left in it. If a trait is too common to fit, it fails with `TooCommon` before it searches. |
 | `arrange_anyway(items, limits, tail, options)` | The same, but it orders the batch even if a trait is too common. |
+| `arrange_within(items, limits, ranges, tail, options)` | Like `arrange`, and keeps each item within its ranges. |
+| `arrange_anyway_within(items, limits, ranges, tail, options)` | Like `arrange_anyway`, and keeps each item within its ranges. |
 | `shortages(items, limits, tail)` | Lists the traits that are too common, each with its `count` and the `room` for it. |
 | `violations(items, limits, tail)` | Lists the crowded windows of the items as they stand, such as after a change by hand. |
 
@@ -39,18 +41,47 @@ Each fails with `NoLimit` if an item or the tail has a trait that no limit names
 - If the tail and the batch together are shorter than a window, they count as one window.
 - A trait is too common if, in every order, one of the batch's items with it would be in a window that's over one of its limits.
 
+## Ranges
+A range keeps an item to the places where it may go. `Range { item: 7, earliest: 10, latest: 50 }` names the item at position 7 of your list, and includes both ends, so equal ends pin it. You can leave out either end.
+- The batch's first place is 0, whatever the tail. A latest place past the batch's end means its end, and an earliest place below 0 means its start.
+- An item's allowed places are those that all of its ranges permit. With no range, it may go anywhere.
+- **Ranges outrank limits.** Every plan keeps every range, even with no steps. Crowding that they force is listed in `plan.violations`.
+
+To plan the rest of a day again, pin the items that are already fixed. Here the first two songs of the plan above have been played, and Ember is now due by place 2. Add `Range` to the import.
+
+```stet
+var ranges = List<Range>()
+for place, item in plan.order[..2] { ranges.push(Range { item, earliest: place, latest: place }) }
+ranges.push(Range { item: 4, latest: 2 })
+
+replanned = spacing.arrange_within(songs, limits, ranges, tail: just_played)
+Console.print(replanned.order.map(at => titles[at]).join(", "))  // Canyon, Blaze, Ember, Anthem, Drift
+```
+
+A call that's refused fails before any search, with the first of these that applies. Each prints as words for a person, and you can catch one by its type, as in `catch spacing.Overbooked(refusal) { … }`.
+
+| Failure | What it says |
+|-|-|
+| `NoLimit { name }` | A trait has no limit. |
+| `NoSuchItem { item }` | A range names a position that isn't in the batch. It's the first such range. |
+| `NoPlace { item }` | An item has no allowed place. It's the first such item in your list. |
+| `Overbooked { first, last, items }` | The places from `first` to `last`, both included, are fewer than the `items` whose allowed places all lie there. Those are in rising order. Of several such stretches, it's the one that ends first, and of those the shortest. |
+| `TooCommon { shortages }` | A trait is too common, which takes no account of ranges. `arrange_anyway_within` never fails with this. |
+
 ## The search
-It groups identical items, places the tightest traits first, and repairs crowded windows by swaps and reversals. Identical items keep their given order. It aims only to meet the limits, so a trait with room to spare tends to come early.
+It groups identical items, places the tightest traits first, and repairs crowded windows by swaps and reversals. Items with the same traits and the same allowed places keep their given order. It aims only to meet the limits, so a trait with room to spare tends to come early.
 
-If the items are less crowded as you gave them than after the first pass, the repairs start from your order. So a batch that fits as it's given gets a plan that fits, and planning again never makes things worse. Crowding is the sum of the squares of what the batch puts each window over by, so a plan may list more windows than your order had, if they're less far over.
+If your order keeps the ranges, and is less crowded than the first pass's, the repairs start from it. So a batch that fits as it's given, ranges included, gets a plan that fits, and planning it again never makes things worse. Crowding is the sum of the squares of what the batch puts each window over by, so a plan may list more windows than your order had, if they're less far over.
 
-**Always look at `plan.violations`.** Traits that each fit alone may not fit together, and on a very tight batch the search may miss an order that exists. With ten traits that are each near their room, it misses more often than not from about 30 items up. It stops when nothing is left to mend, or after `Options { max_steps }`, which by default is a few seconds' worth at most. Raise that, or try another `seed`, to search harder. The repairs begin by looking at every window, which takes about one step for each item and limit, and 8 more for each window that's crowded, so a smaller `max_steps` repairs nothing.
+**Always look at `plan.violations`.** Traits that each fit alone may not fit together, and on a very tight batch the search may miss an order that exists. With ten traits that are each near their room, it misses more often than not from about 30 items up. Ranges leave fewer moves, so it misses sooner with them: if every item has a narrow range, a large or tight batch often keeps some crowding that another order would avoid. It stops when nothing is left to mend, or only pinned items crowd the line, or after `Options { max_steps }`, which by default is a few seconds' worth at most. Raise that, or try another `seed`, to search harder. The repairs begin by looking at every window, which takes about one step for each item and limit, and 8 more for each window that's crowded, so a smaller `max_steps` repairs nothing.
 
-**`max_steps` limits only the repairs.** The rest of a call takes time that grows with the items times the limits that they come under, and with the items times the traits of all the distinct items. Repairs, if any are needed, take about 4 bytes for each item and limit, and more for each crowded window. Limits for traits that are in neither the batch nor the tail cost next to nothing, and so does the part of the tail that no window reaches.
+**`max_steps` limits only the repairs.** The rest of a call takes time that grows with the items times the limits that they come under, and with the items times the traits of all the distinct items. Items with different allowed places count as distinct. Repairs, if any are needed, take about 4 bytes for each item and limit, and more for each crowded window. Limits for traits that are in neither the batch nor the tail cost next to nothing, and so does the part of the tail that no window reaches.
 
 | On one core | Time |
 |-|-|
 | 100,000 cars with 5 options | 0.3 s |
+| 10,000 such cars, each with its own range | 0.2 s, or about 4 s if some crowding is left |
+| 100,000 such cars, each with its own range | 25 s |
 | 10,000 songs by 1,000 artists | 0.5 s |
 | 100,000 such songs | 20 s |
 | 100,000 cars with 20 options, most of them unlike any other | over a minute |
@@ -63,13 +94,15 @@ For every call that returns or fails:
 - The order holds each item exactly once.
 - The violations are exactly those found by counting each window afresh, including windows that reach into the tail.
 - None is listed exactly when no stretch that ends in the batch, and is at most `in_any` long, has more than `at_most` of the trait.
+- Every item of a plan is within all of its ranges.
 - A call fails with `NoLimit` exactly when some trait has no limit, and the name in it is such a trait.
-- Otherwise `arrange` fails with `TooCommon` exactly when some trait is too common, as "Windows" defines that, so what the tail is over by alone never causes it. It doesn't search then, and no order of the batch would fit.
+- Otherwise a call with ranges fails with `NoSuchItem`, `NoPlace` or `Overbooked` exactly when the table under "Ranges" says, and the failure holds just what the table says. It doesn't search then, and no order of the batch would keep the ranges.
+- Otherwise `arrange` and `arrange_within` fail with `TooCommon` exactly when some trait is too common, as "Windows" defines that, so what the tail is over by alone never causes it. They don't search then, and no order of the batch would fit.
 - `TooCommon` and `shortages` list each trait that's too common, once, and no other. Its `count` is how many of the batch's items have it. Its `room` is exact: in a batch of that size, the trait is too common just when more than `room` items have it.
 
 For every call:
 - It ends.
-- It doesn't panic, except that `arrange` and `arrange_anyway` do on 2^32 or more items, tail included, or more than 2^30 limits. That's the one `panic` that `stet add` mentions. Your release will still count some 50 run-time checks in the package, which are compiled in although they're proved never to fail.
+- It doesn't panic, except that the four calls that make a plan do on 2^32 or more items, tail included, or more than 2^30 limits. That's the one `panic` that `stet add` mentions. Your release will still count some 80 run-time checks in the package, which are compiled in although they're proved never to fail.
 - The repairs start no move once `max_steps` are used, and each move uses at least 20.
 - It uses no clock, no outside randomness and no other port, so the same input gives the same plan. The compiler checks that.
 
@@ -77,9 +110,10 @@ The proofs don't cover running out of memory, and they take the claims of Stet's
 
 ## What's only tested
 - How good the order is. Small batches are compared with trying every order, and large ones are made from lines that are known to fit.
-- That a plan is never more crowded than the order that you gave.
-- That the repairs stop early just when nothing is left to mend. It's proved that once they've begun, they go on until their steps are used or their own window counts show no crowding. That those counts match the real line is only tested. The listed violations don't depend on them.
+- That a plan is never more crowded than the order that you gave, if that keeps the ranges.
+- That ranges which rule out no place don't change the plan.
+- That the repairs stop early just when nothing is left to mend. It's proved that once they've begun, they go on until their steps are used or their own window counts show no more crowding than they put down to pinned items, which is none without pins. That those counts match the real line, and that the pins do force that much, is only tested. The listed violations don't depend on them.
 - That steps stand for time. Each part of a move is checked to be charged, and large batches that can't fit are run against the clock.
 - That unused limits and the far part of the tail don't change the order, and take little time.
-- That identical items keep their order, and that shortages come in the order of the limits.
+- That items with the same traits and allowed places keep their order, and that shortages come in the order of the limits.
 - The wording of violations and failures.

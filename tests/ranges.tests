@@ -163,3 +163,15 @@ test "ranges that rule out no place don't change the plan" (
   expect arrange_anyway_within(items, limits, ranges, tail, options)
     == arrange_anyway(items, limits, tail, options)
 }
+
+test "the rest of a day is planned again, as in README.md" {
+  plan = arrange(songs, song_limits, tail: just_played)
+  expect plan.order == [2, 1, 3, 0, 4]
+
+  var ranges = List<Range>()
+  for place, item in plan.order[..2] { ranges.push(Range { item, earliest: place, latest: place }) }
+  ranges.push(Range { item: 4, latest: 2 })
+
+  replanned = spacing.arrange_within(songs, song_limits, ranges, tail: just_played)
+  expect replanned == Plan { order: [2, 1, 4, 0, 3], violations: [] }
+}
