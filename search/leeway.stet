@@ -43,6 +43,8 @@ pub fn Leeway.new(sequence: [Size], groups: [Group]) -> Leeway {
   Leeway { movable, rank, pairs }
 }
 
+pub fn Leeway.movable_count(self) -> Size { @movable.size }
+
 pub fn Leeway.pick_place(self, edit rng: random.Rng) -> Size {
   claim result < @batch_size()
 

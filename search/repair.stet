@@ -27,9 +27,10 @@ const moves_per_shake = 3
 const steps_per_pick = 20
 
 // Ranges can put each item in a group of its own. Thousands of groups don't fit in the processor's
-// cache, and then a move takes up to this many steps longer.
-const most_lookup_steps = 30
-const groups_per_lookup_step = 300
+// cache, so a move among them is charged up to this many more steps. With that, the steps for
+// 10,000 items take about as long with ranges as without.
+const most_lookup_steps = 100
+const groups_per_lookup_step = 100
 
 // Adding a window to a large set of suspects takes about as long as looking at this many.
 const steps_per_suspect = 8
@@ -288,24 +289,27 @@ fn Search.pick_move(edit self) -> Move? {
   require @steps < Size.largest()
   proved require @penalty > 0
   claim if result is some(move) { move.last < @sequence.size }
-  claim @steps == old @steps + steps_per_pick + @lookup_steps()
+  claim @steps >= old @steps + steps_per_pick
+  claim if @leeway is none { @steps == old @steps + steps_per_pick }
 
-  @steps += steps_per_pick + @lookup_steps()
+  @steps += steps_per_pick
   var place = if @rng.chance(0.5) { @pick_culprit() } else { @pick_place() }
-  if @leeway is not none and @places_at(place).is_pin() { place = @pick_place() }
+  if @leeway is some(leeway) {
+    // Pinned groups only cost time when a culprit turns out to be one.
+    @steps += lookup_steps(min(leeway.movable_count(), @groups.size))
+    if @places_at(place).is_pin() {
+      @steps += lookup_steps(@groups.size)
+      place = leeway.pick_place(edit @rng)
+    }
+  }
+
   other = try @pick_partner(place)
   if @leeway is not none and not @may_trade(place, other) { return none }
   kind: MoveKind = if @rng.chance(swap_share) { :swap } else { :reversal }
   Move { kind, first: min(place, other), last: max(place, other) }
 }
 
-fn Search.lookup_steps(self) -> Size {
-  if @leeway is none {
-    0
-  } else {
-    min(@groups.size / groups_per_lookup_step, most_lookup_steps)
-  }
-}
+fn lookup_steps(groups: Size) -> Size { min(groups / groups_per_lookup_step, most_lookup_steps) }
 
 fn Search.pick_place(edit self) -> Size {
   claim result < @sequence.size

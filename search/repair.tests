@@ -156,7 +156,7 @@ test "no move takes an item out of its places, even in a shake" (
 }
 
 test "choosing a move is charged more only if the ranges make many groups" {
-  (ranged, charge) = each((0, 20), (10, 20), (10_000, 50))
+  (ranged, charge) = each((0, 20), (10, 20), (10_000, 120))
   ranges = List.filled_by(ranged, item => Range { item, earliest: item - 5, latest: item + 5 })
   grouped = group(List.filled(10_000, models[1]) + [models[0]], rules, places(10_001, ranges))
   var search = Search.new(given_sequence(grouped), grouped, rules, [], 0)
