@@ -1,7 +1,8 @@
 # Notes
 
 ## Open questions
-None.
+- **Should a more even plan ever be worth more crowding?** I took it that it isn't: ranges outrank limits, and limits outrank spreading. So a trait keeps its drift if only a more crowded order would lower it.
+- **Should spreading share `max_steps` with the repairs?** I gave it as many steps again. The repairs use all of theirs on a batch that can't fit, so sharing would leave such a batch either unspread or more crowded.
 
 ## Rules that must always hold
 1. The order holds each of my items exactly once.
@@ -18,6 +19,9 @@ None.
 12. Every item of a plan is within all of its ranges, whatever the seed and the steps.
 13. I'm never refused over ranges that some order could keep, and what a refusal says is true.
 14. Ranges that rule out no place don't change the plan.
+15. Spreading evenly never changes whether a call is refused, or what the refusal says.
+16. A plan that's spread evenly is never more crowded than the one that I'd get with the switch off.
+17. Spreading starts no move once it has used `max_steps` of its own.
 
 ## Other rules
 - A trait that's listed twice on an item counts once.
@@ -28,7 +32,9 @@ None.
 - Of several refusals, the first of these is given: a trait has no limit; a range names no item (the first such range); an item has no allowed place (the first such item); a stretch is overbooked (the one that ends first, and of those the shortest); a trait is too common.
 - Calls with no ranges can't fail in any new way, so ranges have calls of their own.
 - Whether a trait is too common takes no account of ranges.
-- A day of 10,000 cars with five options, each with its own range, is planned or refused in under ten seconds.
+- A day of 10,000 cars with five options, each with its own range, is planned or refused in under ten seconds, whether or not it's spread evenly.
+- With `spread_evenly`, which is off by default, each trait's drift is kept small, though not always the least possible. A trait's share of the first m places is m, times the number of the batch's items that have it, divided by the batch's size. Its drift is the furthest that its count in the first m places gets from that share, for any m. The tail counts toward neither.
+- In spreading, all traits matter alike, however many limits each has. A trait that its limits leave free isn't spread.
 
 ## Decisions
 The owner has settled these.
