@@ -15,6 +15,7 @@ import ./search/greedy
 import ./search/groups
 import ./search/repair
 import ./search/sizes { max_limits, max_places }
+import ./search/spread
 
 // A window holds at least one item. `WindowSize.of(n)` checks a number from outside.
 pub type WindowSize = words.WindowSize
@@ -56,6 +57,10 @@ pub data Options {
   // How long to keep repairing a batch that doesn't fit yet. A step is about the work of looking at
   // one window. The default grows with the batch, up to a few seconds' worth.
   max_steps: Size? = none,
+
+  // Whether each trait should keep pace with the batch from start to end, and not just meet its
+  // limits. It never makes a plan more crowded.
+  spread_evenly: Bool = false,
 }
 
 const default_steps_per_item = 1_000_000
@@ -313,7 +318,8 @@ fn search(
   grouped = groups.group(items, binding, places)
   first = greedy.first_sequence(grouped, binding, tail)
   max_steps = options.max_steps else min(items.size * default_steps_per_item, most_default_steps)
-  sequence = repair.repair(first, grouped, binding, tail, options.seed, max_steps)
+  var sequence = repair.repair(first, grouped, binding, tail, options.seed, max_steps)
+  if options.spread_evenly { sequence = spread.spread(sequence, grouped, binding, tail) }
   groups.order_of(sequence, grouped, items.size)
 }
 

@@ -1,5 +1,6 @@
 // Makes the first sequence, from front to back. Of the groups that may have a place, it goes to the
-// one that crowds it least, and among those, to the one whose traits are tightest.
+// one that crowds it least, and among those, to the one whose traits are tightest, or else
+// furthest behind their pace.
 
 part proofs/greedy
 
@@ -12,22 +13,30 @@ import ./groups {
   Group, are_by_last_place, are_free, are_groups, are_limits, booked_by, few_limits_apply,
   has_ranges, is_in_place, is_rising, is_sequence_of, item_count,
 }
+import ./pace { Rate }
 import ./sizes { max_limits, max_places }
 
 // How far along one limit is. `recent` has the places with its trait that could still share a
 // window with the next place, and `left` counts the items with its trait that are yet to be placed.
 type Progress { limit: Limit, recent: Deque<Int>, left: Int }
 
-// What it would mean to put a trait, or all of a group's traits, in the next place.
-type Score { crowding: Int = 0, tightness: F64 = 0.0 }
+// What it would mean to put a trait, or all of a group's traits, in the next place. `pull` is
+// how much the place is wanted.
+type Score { crowding: Int = 0, pull: F64 = 0.0 }
 
-// Returns the group for each place.
-pub fn first_sequence(groups: [Group], limits: [Limit], tail: [Traits]) -> List<Size> {
+// Returns the group for each place. With `rates`, it goes by pace and not by tightness.
+pub fn first_sequence(
+  groups: [Group],
+  limits: [Limit],
+  tail: [Traits],
+  rates: [Rate?]? = none,
+) -> List<Size> {
   spec size = item_count(groups)
 
   proved require are_groups(groups, size, limits.size)
   proved require tail.size + size <= max_places, limits.size <= max_limits
   proved require can_be_placed(groups, size)
+  proved require if rates is some(given) { given.size == limits.size }
   claim is_sequence_of(result, groups) and is_in_place(result, groups)
 
   var progress = limits.map(limit => Progress.new(limit, tail))
@@ -80,12 +89,25 @@ pub fn first_sequence(groups: [Group], limits: [Limit], tail: [Traits]) -> List<
       scores[limit] = progress[limit].score_at(place)
     }
 
+    if rates is some(given) {
+      for limit, rate in given {
+        invariant scores.size == limits.size
+        invariant every score in scores { 0 <= score.crowding <= max_places }
+
+        left = progress[limit].left
+        scores[limit].pull =
+          rate.map(found => pace.gain(found, left, batch_size - place - 1)) else 0.0
+      }
+    }
+
     prove any count in unplaced { count > 0 }
     group = if is_ranged {
       // Going by tightness alone would use up the demanding items that could wait, and leave those
-      // that can't to come due together.
+      // that can't to come due together. Going by pace doesn't hurry them.
       choices = candidates(place, open, unplaced, groups)
-      best_of(choices, groups, scores, places => 1.0 / (F64(places.last) - F64(place) + 1.0))
+      best_of(choices, groups, scores, places => {
+        if rates is none { 1.0 / (F64(places.last) - F64(place) + 1.0) } else { 1.0 }
+      })
     } else {
       proof any_may_go_next(unplaced, groups, place, size)
       best_of(open, groups, scores, _ => 1.0)
@@ -153,7 +175,7 @@ fn candidates(place: Size, open: [Size], unplaced: [Int], groups: [Group]) -> Li
   found
 }
 
-// A group's tightness is scaled by the `urgency` of its places. The first of equal groups wins.
+// A group's pull is scaled by the `urgency` of its places. The first of equal groups wins.
 fn best_of(choices: [Size], groups: [Group], scores: [Score], urgency: fn(Stretch) -> F64) -> Size {
   proved require choices.all(group => group < groups.size)
   proved require every group in groups { are_limits(group.limits, scores.size) }
@@ -167,10 +189,10 @@ fn best_of(choices: [Size], groups: [Group], scores: [Score], urgency: fn(Stretc
     proof few_limits_apply(groups[group].limits, scores.size)
     for limit in groups[group].limits {
       score.crowding += scores[limit].crowding
-      score.tightness += scores[limit].tightness
+      score.pull += scores[limit].pull
     }
 
-    score.tightness *= urgency(groups[group].places)
+    score.pull *= urgency(groups[group].places)
     if at == 0 or score.beats(best) { (choice, best) = (group, score) }
   }
 
@@ -178,7 +200,7 @@ fn best_of(choices: [Size], groups: [Group], scores: [Score], urgency: fn(Stretc
 }
 
 fn Score.beats(self, other: Score) -> Bool {
-  @crowding < other.crowding or (@crowding == other.crowding and @tightness > other.tightness)
+  @crowding < other.crowding or (@crowding == other.crowding and @pull > other.pull)
 }
 
 fn Progress.new(limit: Limit, tail: [Traits]) -> Progress {
@@ -202,7 +224,7 @@ fn Progress.score_at(edit self, place: Size) -> Score {
     _ = @recent.pop_front()
   }
 
-  Score { crowding: max(@recent.size + 1 - @limit.at_most, 0), tightness: @places_needed() }
+  Score { crowding: max(@recent.size + 1 - @limit.at_most, 0), pull: @places_needed() }
 }
 
 // Roughly how long a line the remaining items need. A trait that's banned gains nothing by going

@@ -119,7 +119,7 @@ fn forced_penalty(sequence: [Size], groups: [Group], limits: [Limit], tail: [Tra
 }
 
 // Unlike a search, this holds only one limit's counts at a time.
-fn penalty_of(sequence: [Size], groups: [Group], limits: [Limit], tail: [Traits]) -> Penalty {
+pub fn penalty_of(sequence: [Size], groups: [Group], limits: [Limit], tail: [Traits]) -> Penalty {
   proved require can_search(sequence, groups, limits, tail) and groups.size >= 2
   claim result >= 0
 

@@ -55,7 +55,7 @@ test "every plan is honest, stable and repeatable" (
   seed: Int,
 ) {
   (items, limits, tail) = (items_of(flags), limits_of(ratios), items_of(tail_flags))
-  options = Options { seed, max_steps: 20_000 }
+  options = Options { seed, max_steps: 20_000, spread_evenly: each(false, true) }
   plan = arrange_anyway(items, limits, tail, options)
   expect_honest(plan, items, limits, tail)
   for place, item in plan.order {

@@ -133,3 +133,20 @@ test "a plan is never worse than a given order that keeps the ranges" (
   plan = arrange_anyway_within(items, limits, ranges, tail, Options { seed, max_steps })
   expect penalty(plan.violations, tail) <= penalty(earlier.violations, tail)
 }
+
+test "a plan is never more crowded for being spread evenly" (
+  flags: List<Flags>,
+  ratios: Ratios,
+  promises: List<Promise>,
+  tail_flags: List<Flags>,
+  max_steps: Steps,
+  seed: Int,
+) {
+  (items, limits, tail) = (items_of(flags), limits_of(ratios), items_of(tail_flags))
+  ranges = ranges_of(promises.first_items(each(0, promises.size)), items.size)
+  options = Options { seed, max_steps: max_steps * each(1, 20) }
+  plain = arrange_anyway_within(items, limits, ranges, tail, options)
+  spread =
+    arrange_anyway_within(items, limits, ranges, tail, Options { ..options, spread_evenly: true })
+  expect penalty(spread.violations, tail) <= penalty(plain.violations, tail)
+}

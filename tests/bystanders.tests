@@ -22,7 +22,7 @@ test "limits that none of the batch's items come under don't change the order" (
     + limits
     + [limit("x", 1, 3)]
 
-  options = Options { seed, max_steps }
+  options = Options { seed, max_steps, spread_evenly: each(false, true) }
   plan = arrange_anyway(items, more_limits, marked_tail, options)
   expect_honest(plan, items, more_limits, marked_tail)
   expect plan.order == arrange_anyway(items, limits, tail, options).order
@@ -41,7 +41,7 @@ test "the part of the tail that no window reaches doesn't change the plan" (
   reach = limits.map(rule => rule.in_any - 1).max() else 0
   near = whole.last_items(reach)
 
-  options = Options { max_steps }
+  options = Options { max_steps, spread_evenly: each(false, true) }
   plan = arrange_anyway(items, limits, whole, options)
   expect_honest(plan, items, limits, whole)
   expect plan == arrange_anyway(items, limits, near, options)

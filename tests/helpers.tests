@@ -90,3 +90,16 @@ pub fn ranges_of(promises: [Promise], size: Size) -> List<Range> {
     Range { item: order[place], earliest, latest: promise.after.map(after => place + after / 2) }
   })
 }
+
+// The furthest that a trait's count in the first places of the order gets from its share of them.
+pub fn drift(order: [Size], items: [Traits], name: Text) -> F64 {
+  total = items.count(item => item.has(name))
+  var count = 0, furthest = 0.0
+  for place, item in order {
+    count += Int(items[item].has(name))
+    share = F64((place + 1) * total) / F64(items.size)
+    furthest = max(furthest, (F64(count) - share).abs())
+  }
+
+  furthest
+}

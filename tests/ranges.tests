@@ -159,7 +159,7 @@ test "ranges that rule out no place don't change the plan" (
     Range { item: Int(pick) % items.size, earliest: -before, latest: items.size - 1 + after }
   })
 
-  options = Options { seed, max_steps }
+  options = Options { seed, max_steps, spread_evenly: each(false, true) }
   expect arrange_anyway_within(items, limits, ranges, tail, options)
     == arrange_anyway(items, limits, tail, options)
 }

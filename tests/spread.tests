@@ -1,0 +1,122 @@
+import spacing {
+  Limit, Options, Plan, Range, Shortage, TooCommon, Traits, arrange, arrange_anyway,
+  arrange_anyway_within, arrange_within,
+}
+import ./helpers {
+  Flags, Promise, Ratios, batch, drift, expect_honest, items_of, keeps, limit, limits_of, pin,
+  ranges_of,
+}
+
+const evenly = Options { spread_evenly: true }
+
+// The trait a is loud, and b is long.
+const song_limits = [limit("a", 1, 2), limit("b", 1, 3)]
+
+fn ten_loud_of_sixty() -> List<Traits> { batch("a ".repeat(10) + "- ".repeat(50)) }
+
+fn places_of(name: Text, plan: Plan, items: [Traits]) -> List<Int> {
+  List<Int>
+    .filled_by(items.size, place => place)
+    .filter(place => items[plan.order[place]].has(name))
+}
+
+test "drift is measured above and below a trait's share" {
+  items = batch("a a - - - -")
+  expect (drift([0, 1, 2, 3, 4, 5], items, "a") - 4.0 / 3.0).abs() < 1e-9
+  expect (drift([2, 3, 4, 5, 0, 1], items, "a") - 4.0 / 3.0).abs() < 1e-9
+  expect (drift([2, 0, 3, 4, 1, 5], items, "a") - 1.0 / 3.0).abs() < 1e-9
+}
+
+test "a trait with room to spare keeps pace, in all four ways of ordering" {
+  songs = ten_loud_of_sixty()
+  plan = each(
+    arrange(songs, song_limits, [], evenly),
+    arrange_anyway(songs, song_limits, [], evenly),
+    arrange_within(songs, song_limits, [], [], evenly),
+    arrange_anyway_within(songs, song_limits, [], [], evenly),
+  )
+
+  expect plan.violations == [] and drift(plan.order, songs, "a") < 1.0
+}
+
+test "with the switch off, it comes early" {
+  songs = ten_loud_of_sixty()
+  expect places_of("a", arrange(songs, song_limits), songs) == [0, 2, 4, 6, 8, 10, 12, 14, 16, 18]
+}
+
+test "the tail counts toward neither the share nor the count" {
+  songs = batch("a a a " + "- ".repeat(9))
+  plan = arrange(songs, song_limits, batch("a - a - a -"), evenly)
+  expect plan.violations == [] and drift(plan.order, songs, "a") < 1.0
+}
+
+test "traits that overlap each keep pace" {
+  songs = batch("ab ab a a a a b b " + "- ".repeat(16))
+  plan = arrange(songs, song_limits, [], evenly)
+  expect plan.violations == [] and drift(plan.order, songs, each("a", "b")) <= 1.0
+}
+
+test "a pin is kept while a trait is spread" {
+  songs = ten_loud_of_sixty()
+  plan = arrange_within(songs, song_limits, [pin(59, 0)], [], evenly)
+  expect plan.order[0] == 59 and plan.violations == [] and drift(plan.order, songs, "a") < 1.0
+}
+
+test "a trait that's too common is still refused" {
+  expect arrange(batch("a a a"), song_limits, [], evenly) fails TooCommon {
+    shortages: [Shortage { name: "a", count: 3, room: 2 }],
+  }
+}
+
+test "a batch with nothing to spread keeps its order" {
+  expect arrange([], song_limits, [], evenly) == Plan { order: [], violations: [] }
+  expect arrange(batch("- - - -"), song_limits, [], evenly).order == [0, 1, 2, 3]
+}
+
+test "a trait matters no more for having more limits" (flags: List<Flags>) {
+  // No order breaks these, so only the pace decides.
+  items = items_of(flags)
+  limits = ["a", "b", "c"].map(name => limit(name, items.size, items.size + 1))
+  more = limits + [limits[1], limit("b", 1, 1), limit("b", items.size, items.size + 2)]
+  expect arrange(items, more, [], evenly) == arrange(items, limits, [], evenly)
+}
+
+type Steps = Int where 0 <= it <= 20_000
+
+test "every plan that's spread keeps its ranges, and is honest and repeatable" (
+  flags: List<Flags>,
+  ratios: Ratios,
+  promises: List<Promise>,
+  tail_flags: List<Flags>,
+  max_steps: Steps,
+  seed: Int,
+) {
+  (items, limits, tail) = (items_of(flags), limits_of(ratios), items_of(tail_flags))
+  (ranges, options) = (ranges_of(promises, items.size), Options { ..evenly, seed, max_steps })
+  plan = arrange_anyway_within(items, limits, ranges, tail, options)
+  expect_honest(plan, items, limits, tail)
+  expect keeps(plan.order, ranges)
+  expect arrange_anyway_within(items, limits, ranges, tail, options) == plan
+}
+
+// What the call is refused with, if it is.
+fn refusal(items: [Traits], limits: [Limit], ranges: [Range], spread_evenly: Bool) -> Text? {
+  _ = arrange_within(items, limits, ranges, [], Options { max_steps: 0, spread_evenly }) catch e {
+    return "{e}"
+  }
+
+  none
+}
+
+type Near = Int where -1 <= it <= 4
+
+test "the switch never changes a refusal" (
+  flags: [Flags; 4],
+  ratios: Ratios,
+  wishes: List<(Near, Near, Near)>,
+) {
+  (items, limits) = (items_of(flags), copy limits_of(ratios)[..each(2, 4)])
+  ranges = wishes.first_items(each(0..4))
+    .map(((item, earliest, latest)) => Range { item, earliest, latest })
+  expect refusal(items, limits, ranges, true) == refusal(items, limits, ranges, false)
+}
