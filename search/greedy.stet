@@ -13,7 +13,7 @@ import ./groups {
   Group, are_by_last_place, are_free, are_groups, are_limits, booked_by, few_limits_apply,
   has_ranges, is_in_place, is_rising, is_sequence_of, item_count,
 }
-import ./pace { Rate }
+import ./pace { Pace }
 import ./sizes { max_limits, max_places }
 
 // How far along one limit is. `recent` has the places with its trait that could still share a
@@ -24,19 +24,22 @@ type Progress { limit: Limit, recent: Deque<Int>, left: Int }
 // how much the place is wanted.
 type Score { crowding: Int = 0, pull: F64 = 0.0 }
 
-// Returns the group for each place. With `rates`, it goes by pace and not by tightness.
+// Returns the group for each place. With a `pace`, it goes by that and not by tightness.
 pub fn first_sequence(
   groups: [Group],
   limits: [Limit],
   tail: [Traits],
-  rates: [Rate?]? = none,
+  pace: Pace? = none,
 ) -> List<Size> {
   spec size = item_count(groups)
 
   proved require are_groups(groups, size, limits.size)
   proved require tail.size + size <= max_places, limits.size <= max_limits
   proved require can_be_placed(groups, size)
-  proved require if rates is some(given) { given.size == limits.size }
+  proved require if pace is some(kept) {
+    kept.rates.size == limits.size and kept.head_starts.size == groups.size
+  }
+
   claim is_sequence_of(result, groups) and is_in_place(result, groups)
 
   var progress = limits.map(limit => Progress.new(limit, tail))
@@ -87,30 +90,28 @@ pub fn first_sequence(
       invariant every at in 0..limit { 0 <= scores[at].crowding <= max_places }
 
       scores[limit] = progress[limit].score_at(place)
-    }
-
-    if rates is some(given) {
-      for limit, rate in given {
-        invariant scores.size == limits.size
-        invariant every score in scores { 0 <= score.crowding <= max_places }
-
-        left = progress[limit].left
-        scores[limit].pull =
-          rate.map(found => pace.gain(found, left, batch_size - place - 1)) else 0.0
+      if pace is some(kept) {
+        scores[limit].pull = kept.trait_pull(limit, progress[limit].left, place)
       }
     }
 
     prove any count in unplaced { count > 0 }
-    group = if is_ranged {
-      // Going by tightness alone would use up the demanding items that could wait, and leave those
-      // that can't to come due together. Going by pace doesn't hurry them.
+    group = if pace is some(kept) {
       choices = candidates(place, open, unplaced, groups)
-      best_of(choices, groups, scores, places => {
-        if rates is none { 1.0 / (F64(places.last) - F64(place) + 1.0) } else { 1.0 }
-      })
+      best_of(
+        choices,
+        groups,
+        scores,
+        (at, pull) => pull + kept.group_pull(at, groups[at].members.size, unplaced[at], place),
+      )
+    } else if is_ranged {
+      // Going by tightness alone would use up the demanding items that could wait, and leave those
+      // that can't to come due together.
+      choices = candidates(place, open, unplaced, groups)
+      best_of(choices, groups, scores, (at, pull) => pull * urgency(groups[at].places, place))
     } else {
       proof any_may_go_next(unplaced, groups, place, size)
-      best_of(open, groups, scores, _ => 1.0)
+      best_of(open, groups, scores, (_, pull) => pull)
     }
 
     proof stays_on_time(unplaced, groups, place, group)
@@ -175,8 +176,15 @@ fn candidates(place: Size, open: [Size], unplaced: [Int], groups: [Group]) -> Li
   found
 }
 
-// A group's pull is scaled by the `urgency` of its places. The first of equal groups wins.
-fn best_of(choices: [Size], groups: [Group], scores: [Score], urgency: fn(Stretch) -> F64) -> Size {
+fn urgency(places: Stretch, place: Size) -> F64 { 1.0 / (F64(places.last) - F64(place) + 1.0) }
+
+// `adjust` makes a group's pull from that of its traits. The first of equal groups wins.
+fn best_of(
+  choices: [Size],
+  groups: [Group],
+  scores: [Score],
+  adjust: fn(Size, F64) -> F64,
+) -> Size {
   proved require choices.all(group => group < groups.size)
   proved require every group in groups { are_limits(group.limits, scores.size) }
   proved require scores.size <= max_limits,
@@ -192,7 +200,7 @@ fn best_of(choices: [Size], groups: [Group], scores: [Score], urgency: fn(Stretc
       score.pull += scores[limit].pull
     }
 
-    score.pull *= urgency(groups[group].places)
+    score.pull = adjust(group, score.pull)
     if at == 0 or score.beats(best) { (choice, best) = (group, score) }
   }
 

@@ -8,28 +8,57 @@ import ./groups { Group, are_limits }
 // The part of the batch's items that have a trait. Its share of the first m places is m times that.
 pub type Rate = F64
 
-// Gives each trait's rate to the first of its limits and to no other, so that traits matter alike
-// however many limits each has.
-pub fn rates(groups: [Group], limits: [Limit], batch_size: Size) -> List<Rate?> {
+// The traits alone would keep pace on the items that are easy to place, and leave the others to
+// crowd the end. So each group is held loosely to a pace of its own, and an item's traits may each
+// run a little ahead, the more so the more it has. These were tuned on tight lines of cars.
+const group_weight = 0.3
+const lead_per_trait = 0.15
+const most_lead = 1.0
+
+// `rates` has an entry for each limit, and `head_starts` for each group. Only the first of a
+// trait's limits has its rate, so that traits matter alike however many limits each has.
+pub data Pace { batch_size: Size, rates: List<Rate?>, head_starts: List<F64> }
+
+pub fn Pace.new(groups: [Group], limits: [Limit], batch_size: Size) -> Pace {
   proved require every group in groups { are_limits(group.limits, limits.size) }
-  claim result.size == limits.size
+  claim result.rates.size == limits.size and result.head_starts.size == groups.size
 
   var counts = List.filled(limits.size, 0.0)
   for group in groups {
     for limit in group.limits { counts[limit] += F64(group.members.size) }
   }
 
-  var found = List<Rate?>(), seen = Set<Text>()
+  var rates = List<Rate?>(), seen = Set<Text>()
   for at, limit in limits {
-    found.push(if seen.has(limit.name) { none } else { counts[at] / F64(batch_size) })
+    rates.push(if seen.has(limit.name) { none } else { counts[at] / F64(batch_size) })
     seen.add(limit.name)
   }
 
-  found
+  head_starts = groups.map(group => {
+    traits = F64(group.limits.count(limit => rates[limit] is not none))
+    traits * min(traits * lead_per_trait, most_lead)
+  })
+
+  Pace { batch_size, rates, head_starts }
 }
 
-// How much nearer its share a trait would be for taking a place, as half the fall in the square of
-// the gap. `left` of its items are yet to be placed, and there are `places_after` this one.
-pub fn gain(rate: Rate, left: Int, places_after: Int) -> F64 {
-  F64(left) - rate * F64(places_after) - 0.5
+// How much nearer its share a limit's trait would be for taking this place, as half the fall in the
+// square of the gap. `left` of its items are yet to be placed.
+pub fn Pace.trait_pull(self, limit: Size, left: Int, place: Size) -> F64 {
+  require limit < @rates.size
+
+  rate = @rates[limit] else return 0.0
+  @lag(rate, left, place) - 0.5
+}
+
+// What a group of `size` items adds to the pull of its traits.
+pub fn Pace.group_pull(self, group: Size, size: Size, left: Int, place: Size) -> F64 {
+  require group < @head_starts.size
+
+  @head_starts[group] + group_weight * @lag(F64(size) / F64(@batch_size), left, place)
+}
+
+// How far a count would be behind its share without this place.
+fn Pace.lag(self, rate: Rate, left: Int, place: Size) -> F64 {
+  F64(left) - rate * F64(@batch_size - place - 1)
 }

@@ -5,7 +5,7 @@ must not panic
 import ../limits { Limit, Traits }
 import ./greedy { can_be_placed }
 import ./groups { Group, is_in_place, is_sequence_of }
-import ./pace
+import ./pace { Pace }
 import ./repair { can_search, penalty_of }
 
 // Returns a sequence that's no more crowded than `repaired`, in which the traits keep pace.
@@ -21,8 +21,7 @@ pub fn spread(
 
   if groups.count(group => not group.places.is_pin()) < 2 { return repaired }
 
-  rates = pace.rates(groups, limits, repaired.size)
-  paced = greedy.first_sequence(groups, limits, tail, rates)
+  paced = greedy.first_sequence(groups, limits, tail, Pace.new(groups, limits, repaired.size))
   is_no_worse =
     penalty_of(paced, groups, limits, tail) <= penalty_of(repaired, groups, limits, tail)
   if is_no_worse { paced } else { repaired }

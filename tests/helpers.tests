@@ -1,5 +1,6 @@
 // Short ways to write inputs, and a plain model that calls nothing in the package.
 
+import random
 import spacing { Limit, Plan, Range, Traits, Violation }
 
 // "ab - b" is an item with the traits a and b, one with none, and one with b.
@@ -102,4 +103,25 @@ pub fn drift(order: [Size], items: [Traits], name: Text) -> F64 {
   }
 
   furthest
+}
+
+pub const car_limits = [
+  limit("a", 1, 2),
+  limit("b", 2, 3),
+  limit("c", 1, 3),
+  limit("d", 2, 5),
+  limit("e", 1, 5),
+]
+
+// A line of cars that fits. Each place has each option with this `chance`, where its limit allows.
+pub fn cars_that_fit(size: Size, chance: F64, seed: Int) -> List<Traits> {
+  var rng = random.new(seed), line = List.filled(size, List<Text>())
+  for rule in car_limits {
+    for place in 0..size {
+      recent = line[..place].last_items(rule.in_any - 1).count(car => car.has(rule.name))
+      if recent < rule.at_most and rng.chance(chance) { line[place].push(rule.name) }
+    }
+  }
+
+  line
 }

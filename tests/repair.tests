@@ -1,13 +1,5 @@
 import spacing { Options, Range, Traits, arrange, arrange_anyway, arrange_within, violations }
-import ./helpers { batch, expect_honest, keeps, limit, pin }
-
-const car_limits = [
-  limit("a", 1, 2),
-  limit("b", 2, 3),
-  limit("c", 1, 3),
-  limit("d", 2, 5),
-  limit("e", 1, 5),
-]
+import ./helpers { batch, car_limits, expect_honest, keeps, limit, pin }
 
 // A hundred cars with little room to spare. The trait a needs every other place.
 fn tight_cars() -> List<Traits> {

@@ -3,8 +3,8 @@ import spacing {
   arrange_anyway_within, arrange_within,
 }
 import ./helpers {
-  Flags, Promise, Ratios, batch, drift, expect_honest, items_of, keeps, limit, limits_of, pin,
-  ranges_of,
+  Flags, Promise, Ratios, batch, car_limits, cars_that_fit, drift, expect_honest, items_of, keeps,
+  limit, limits_of, pin, ranges_of,
 }
 
 const evenly = Options { spread_evenly: true }
@@ -71,6 +71,16 @@ test "a trait that's too common is still refused" {
 test "a batch with nothing to spread keeps its order" {
   expect arrange([], song_limits, [], evenly) == Plan { order: [], violations: [] }
   expect arrange(batch("- - - -"), song_limits, [], evenly).order == [0, 1, 2, 3]
+}
+
+fn worst_drift(plan: Plan, items: [Traits], limits: [Limit]) -> F64 {
+  limits.map(rule => drift(plan.order, items, rule.name)).max() else 0.0
+}
+
+test "the first pass doesn't leave the demanding cars to crowd the end" {
+  cars = cars_that_fit(1_000, 0.6, each(0..8)).sorted()
+  plan = arrange(cars, car_limits, [], Options { ..evenly, max_steps: 0 })
+  expect plan.violations == [] and worst_drift(plan, cars, car_limits) <= 2.0
 }
 
 test "a trait matters no more for having more limits" (flags: List<Flags>) {
