@@ -13,9 +13,9 @@ import ./recount
 import ./room
 import ./search/greedy
 import ./search/groups
+import ./search/pace { Pace }
 import ./search/repair
 import ./search/sizes { max_limits, max_places }
-import ./search/spread
 
 // A window holds at least one item. `WindowSize.of(n)` checks a number from outside.
 pub type WindowSize = words.WindowSize
@@ -319,7 +319,13 @@ fn search(
   first = greedy.first_sequence(grouped, binding, tail)
   max_steps = options.max_steps else min(items.size * default_steps_per_item, most_default_steps)
   var sequence = repair.repair(first, grouped, binding, tail, options.seed, max_steps)
-  if options.spread_evenly { sequence = spread.spread(sequence, grouped, binding, tail) }
+  if options.spread_evenly {
+    pace = Pace.new(grouped, binding, items.size)
+    paced = greedy.first_sequence(grouped, binding, tail, pace)
+    sequence =
+      repair.spread(paced, sequence, grouped, binding, tail, pace.rates, options.seed, max_steps)
+  }
+
   groups.order_of(sequence, grouped, items.size)
 }
 

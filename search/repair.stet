@@ -3,6 +3,8 @@
 // helping, it shakes the sequence with a few moves that may make it worse. No move takes an item
 // out of its allowed places.
 
+part spread
+
 must not panic
 
 import random
@@ -13,6 +15,7 @@ import ./groups {
   is_sequence_of, keeps_ranges,
 }
 import ./leeway { Leeway }
+import ./pace { Rate }
 import ./sizes { max_limits, max_places }
 import ./tally { Move, MoveKind, Penalty, Starts, Tally, max_penalty, penalty_means_crowding }
 
@@ -94,7 +97,7 @@ pub fn repair(
   claim before Search.run(_, given) { given == max_steps }
   claim before Search.pick_move(_) { steps_per_pick * Search.pick_move.calls.size < max_steps }
 
-  if groups.count(group => not group.places.is_pin()) < 2 { return sequence }
+  if not has_choice(groups) { return sequence }
 
   penalty = penalty_of(sequence, groups, limits, tail)
   if penalty == 0 { return sequence }
@@ -106,6 +109,8 @@ pub fn repair(
   var search = Search.new(start, groups, limits, tail, seed)
   search.run(max_steps)
 }
+
+fn has_choice(groups: [Group]) -> Bool { groups.count(group => not group.places.is_pin()) >= 2 }
 
 // The penalty of the pinned items alone, which the others can only add to.
 fn forced_penalty(sequence: [Size], groups: [Group], limits: [Limit], tail: [Traits]) -> Penalty {
@@ -119,7 +124,7 @@ fn forced_penalty(sequence: [Size], groups: [Group], limits: [Limit], tail: [Tra
 }
 
 // Unlike a search, this holds only one limit's counts at a time.
-pub fn penalty_of(sequence: [Size], groups: [Group], limits: [Limit], tail: [Traits]) -> Penalty {
+fn penalty_of(sequence: [Size], groups: [Group], limits: [Limit], tail: [Traits]) -> Penalty {
   proved require can_search(sequence, groups, limits, tail) and groups.size >= 2
   claim result >= 0
 
@@ -293,7 +298,17 @@ fn Search.pick_move(edit self) -> Move? {
   claim if @leeway is none { @steps == old @steps + steps_per_pick }
 
   @steps += steps_per_pick
-  var place = if @rng.chance(0.5) { @pick_culprit() } else { @pick_place() }
+  @move_from(if @rng.chance(0.5) { @pick_culprit() } else { @pick_place() })
+}
+
+// Picks a move for the item at `start`, or for any other if that one is pinned.
+fn Search.move_from(edit self, start: Size) -> Move? {
+  require start < @sequence.size, @steps < Size.largest() + steps_per_pick
+  claim if result is some(move) { move.last < @sequence.size }
+  claim @steps >= old @steps
+  claim if @leeway is none { @steps == old @steps }
+
+  var place = start
   if @leeway is some(leeway) {
     // Pinned groups only cost time when a culprit turns out to be one.
     @steps += lookup_steps(min(leeway.movable_count(), @groups.size))

@@ -1,5 +1,6 @@
 import ../allowed { Range, anywhere, places }
 import ./groups { group }
+import ./pace { Pace }
 
 type Model = Int where 0 <= it < 4
 
@@ -163,4 +164,39 @@ test "choosing a move is charged more only if the ranges make many groups" {
   search.steps = 0
   _ = search.pick_move()
   expect search.steps == charge
+}
+
+test "smoothing keeps the bookkeeping, and never adds crowding" (
+  picks: List<Model>,
+  tail_picks: List<Model>,
+  seed: Int,
+) {
+  // The plain items make room for far moves.
+  items = (picks + [3]).map(model => models[model]) + List.filled(each(1, 100), models[0])
+  (grouped, tail) = (free_groups(items, rules), tail_picks.map(model => models[model]))
+  rates = Pace.new(grouped, rules, items.size).rates
+  var search = Search.new(given_sequence(grouped), grouped, rules, tail, seed)
+  for _ in 0..30 {
+    before = search.penalty
+    expect search.try_smoothing(rates) >= 0.0
+    fresh = Search.new(search.sequence, grouped, rules, tail, seed)
+    expect search.tallies == fresh.tallies and search.penalty <= before
+  }
+}
+
+test "weighing a move's evening is charged for its work" {
+  grouped = free_groups(List.filled(3, models[3]) + List.filled(797, models[0]), rules)
+  var search = Search.new(given_sequence(grouped), grouped, rules, [], 0)
+  rates = Pace.new(grouped, rules, 800).rates
+  (kind, charge) = each((MoveKind.swap, 2 + 50), (MoveKind.reversal, 2 * 400))
+  move = Move { kind, first: 2, last: 402 }
+  search.find_touched(move)
+
+  search.steps = 0
+  _ = search.evening(move, rates)
+  expect search.steps == 2 * charge  // Each trait.
+
+  search.steps = 0
+  _ = search.sampled_evening(move, rates)
+  expect search.steps == 4 * (2 + 2 * 2)  // Drawing each place, and each trait there.
 }

@@ -1,28 +1,126 @@
-// Spreads each trait over the whole batch, as far as that can be done without crowding it more.
+// Spreads each trait over the whole batch, by the same swaps and reversals that repair it. It makes
+// each move that leaves the sequence neither more crowded nor less even.
 
-must not panic
+part of repair
 
-import ../limits { Limit, Traits }
-import ./greedy { can_be_placed }
-import ./groups { Group, is_in_place, is_sequence_of }
-import ./pace { Pace }
-import ./repair { can_search, penalty_of }
+// A round has this many moves, and more for each item. It's the last if it takes less than
+// `least_gain_per_item` off the traits' unevenness.
+const moves_per_round = 5_000
+const round_moves_per_item = 10
+const least_gain_per_item = 0.002
 
-// Returns a sequence that's no more crowded than `repaired`, in which the traits keep pace.
+// Weighing a move takes time for each place between its ends. So one that goes further than this is
+// always a swap, and is dropped unless it helps at a sample of those places.
+const near = 64
+const sample_size = 4
+
+// Weighing one trait's gap at one place takes about as long as looking at this many windows.
+const steps_per_gap = 2
+
+// Returns a sequence that's no more crowded than `repaired`. It starts from `paced` if that allows,
+// and smooths it for up to `max_steps`.
 pub fn spread(
+  take paced: List<Size>,
   take repaired: List<Size>,
   groups: [Group],
   limits: [Limit],
   tail: [Traits],
+  rates: [Rate?],
+  seed: Int,
+  max_steps: Size,
 ) -> List<Size> {
+  proved require can_search(paced, groups, limits, tail), is_in_place(paced, groups)
   proved require can_search(repaired, groups, limits, tail), is_in_place(repaired, groups)
-  proved require can_be_placed(groups, repaired.size)
+  proved require rates.size == limits.size
   claim is_sequence_of(result, groups) and is_in_place(result, groups)
 
-  if groups.count(group => not group.places.is_pin()) < 2 { return repaired }
+  if not has_choice(groups) { return repaired }
 
-  paced = greedy.first_sequence(groups, limits, tail, Pace.new(groups, limits, repaired.size))
   is_no_worse =
     penalty_of(paced, groups, limits, tail) <= penalty_of(repaired, groups, limits, tail)
-  if is_no_worse { paced } else { repaired }
+  start = if is_no_worse { paced } else { repaired }
+
+  // Setting up a search takes memory, and about a step, for each item and limit.
+  if i128(start.size) * limits.size >= max_steps { return start }
+
+  var search = Search.new(start, groups, limits, tail, seed)
+  search.smooth(rates, max_steps)
+  search.sequence
+}
+
+// Tries moves until a round gains next to nothing, or it has used `max_steps`.
+fn Search.smooth(edit self, rates: [Rate?], max_steps: Size) {
+  proved require rates.size == @tallies.size
+  claim before Search.try_smoothing(search, _) { search.steps < max_steps }
+
+  size = @sequence.size
+  loop {
+    decreases max(max_steps - @steps, 0)
+
+    var gain = 0.0
+    for _ in 0..moves_per_round + round_moves_per_item * size {
+      if @steps >= max_steps { return }
+      gain += @try_smoothing(rates)
+    }
+
+    if gain < least_gain_per_item * F64(size) { return }
+  }
+}
+
+// Returns what it took off the traits' unevenness.
+fn Search.try_smoothing(edit self, rates: [Rate?]) -> F64 {
+  require @steps < Size.largest()
+  proved require rates.size == @tallies.size
+  claim @steps >= old @steps + steps_per_pick
+
+  @steps += steps_per_pick
+  var move = @move_from(@pick_place()) else return 0.0
+  is_far = move.last - move.first > near
+  if is_far { move.kind = :swap }
+  @find_touched(move)
+  if is_far and @sampled_evening(move, rates) <= 0.0 { return 0.0 }
+  if not @is_no_worse(move) { return 0.0 }
+
+  gain = @evening(move, rates)
+  if gain < 0.0 or not @is_allowed(move) { return 0.0 }
+  @apply(move)
+  gain
+}
+
+fn Search.evening(edit self, move: Move, rates: [Rate?]) -> F64 {
+  require move.last < @sequence.size
+  proved require rates.size == @tallies.size
+  claim @steps >= old @steps
+
+  distance = move.last - move.first
+  steps = match move.kind {
+    :swap => steps_per_gap + distance / counts_per_step
+    :reversal => steps_per_gap * distance
+  }
+
+  var gain = 0.0
+  for limit in @touched {
+    rate = rates[limit] else continue
+    spend(edit @steps, steps)
+    gain += @tallies[limit].evening(move, rate)
+  }
+
+  gain
+}
+
+fn Search.sampled_evening(edit self, move: Move, rates: [Rate?]) -> F64 {
+  require move.last < @sequence.size
+  proved require rates.size == @tallies.size
+  claim @steps >= old @steps
+
+  var gain = 0.0
+  for _ in 0..sample_size {
+    place = move.first + @rng.below(move.last - move.first)
+    spend(edit @steps, steps_per_gap * (1 + @touched.size))
+    for limit in @touched {
+      if rates[limit] is some(rate) { gain += @tallies[limit].evening_at(place, move, rate) }
+    }
+  }
+
+  gain
 }

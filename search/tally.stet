@@ -6,6 +6,7 @@ must not panic
 
 import random
 import ../limits { Limit, Traits }
+import ./pace { Rate }
 import ./sizes { max_places }
 
 // A swap exchanges the items at two places of the batch. A reversal turns around all the items from
@@ -159,6 +160,40 @@ pub fn Tally.change(self, move: Move) -> Penalty {
 
   proof only_edges_change(self, move)
   change
+}
+
+// What a move would take off the trait's unevenness. That's the sum, over the batch's places, of
+// the square of the gap between its count up to there and its share.
+pub fn Tally.evening(self, move: Move, rate: Rate) -> F64 {
+  require move.last < @batch_size()
+
+  if move.kind is :reversal {
+    var total = 0.0
+    for place in move.first..move.last { total += @evening_at(place, move, rate) }
+    return total
+  }
+
+  // A swap shifts every count between its places alike, so only their mean matters.
+  (from, to) = @span(move)
+  shift = F64(@count_between(to - 1, to) - @count_between(from, from + 1))
+  distance = F64(move.last - move.first)
+  mean_count =
+    F64(@running[from + 1..to].sum(count => u64(count))) / distance - F64(@running[@lead])
+  mean_share = rate * F64(move.first + move.last + 1) / 2.0
+  distance * evening_of(mean_count, mean_count + shift, mean_share)
+}
+
+// One place's part of that.
+pub inline fn Tally.evening_at(self, place: Size, move: Move, rate: Rate) -> F64 {
+  require move.first <= place < move.last < @batch_size()
+
+  end = @lead + place + 1
+  after = @running_after(move, end) - @running[@lead]
+  evening_of(F64(@count_between(@lead, end)), F64(after), rate * F64(place + 1))
+}
+
+fn evening_of(before: F64, after: F64, share: F64) -> F64 {
+  (before - share) * (before - share) - (after - share) * (after - share)
 }
 
 pub fn Tally.apply(edit self, move: Move) {

@@ -35,3 +35,34 @@ test "moves leave the counts that a fresh tally has" (
     expect tally.penalty == predicted
   }
 }
+
+fn unevenness(batch: [Bool], rate: F64) -> F64 {
+  var total = 0.0
+  for end in 0..=batch.size {
+    total += (F64(batch[..end].count(has => has)) - rate * F64(end)).powi(2)
+  }
+
+  total
+}
+
+test "a move's evening is what it takes off the unevenness, whatever the tail" (
+  tail: List<Bool>,
+  start: List<Bool>,
+  kind: MoveKind,
+  one: u8,
+  other: u8,
+) {
+  var batch = start + [true, false]
+  (a, b) = (Int(one) % batch.size, Int(other) % batch.size)
+  if a == b { return }
+  move = Move { kind, first: min(a, b), last: max(a, b) }
+  (tally, rate) = (tally_of(2, 5, tail, batch), F64(batch.count(has => has)) / F64(batch.size))
+  before = unevenness(batch, rate)
+  move.apply_to(edit batch)
+  gain = before - unevenness(batch, rate)
+  expect (tally.evening(move, rate) - gain).abs() < 1e-6
+
+  var by_place = 0.0
+  for place in move.first..move.last { by_place += tally.evening_at(place, move, rate) }
+  expect (by_place - gain).abs() < 1e-6
+}

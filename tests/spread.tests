@@ -83,6 +83,27 @@ test "the first pass doesn't leave the demanding cars to crowd the end" {
   expect plan.violations == [] and worst_drift(plan, cars, car_limits) <= 2.0
 }
 
+test "a trait makes way for its pinned items before it comes to them" {
+  // No order does better than 13/6, with three loud songs before these five.
+  (songs, pins) = (ten_loud_of_sixty(), List.filled_by(5, item => pin(item, 26 + 2 * item)))
+  plan = arrange_within(songs, song_limits, pins, [], evenly)
+  expect plan.violations == [] and keeps(plan.order, pins) and drift(plan.order, songs, "a") < 2.17
+}
+
+test "a batch that can't fit is spread too" {
+  // The trait a is banned, and so the first pass puts it off to the end.
+  items = batch("a ".repeat(10) + "b ".repeat(10) + "- ".repeat(40))
+  limits = [limit("a", 0, 1), limit("b", 1, 3)]
+  plan = arrange_anyway(items, limits, [], Options { ..evenly, max_steps: 2_000_000 })
+  expect plan.violations.size == 10 and worst_drift(plan, items, limits) < 1.0
+}
+
+test "it stops when the traits are even, however many steps it may take" {
+  songs = ten_loud_of_sixty()
+  plan = arrange(songs, song_limits, [], Options { ..evenly, max_steps: Size.largest() })
+  expect drift(plan.order, songs, "a") < 1.0
+}
+
 test "a trait matters no more for having more limits" (flags: List<Flags>) {
   // No order breaks these, so only the pace decides.
   items = items_of(flags)
