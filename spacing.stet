@@ -318,14 +318,15 @@ fn search(
   grouped = groups.group(items, binding, places)
   first = greedy.first_sequence(grouped, binding, tail)
   max_steps = options.max_steps else min(items.size * default_steps_per_item, most_default_steps)
-  var sequence = repair.repair(first, grouped, binding, tail, options.seed, max_steps)
-  if options.spread_evenly {
-    pace = Pace.new(grouped, binding, items.size)
-    paced = greedy.first_sequence(grouped, binding, tail, pace)
-    sequence =
-      repair.spread(paced, sequence, grouped, binding, tail, pace.rates, options.seed, max_steps)
+  repaired = repair.repair(first, grouped, binding, tail, options.seed, max_steps)
+  if not options.spread_evenly {
+    return groups.order_of(repaired.sequence, grouped, items.size)
   }
 
+  pace = Pace.new(grouped, binding, items.size)
+  paced = greedy.first_sequence(grouped, binding, tail, pace)
+  sequence =
+    repair.spread(paced, repaired, grouped, binding, tail, pace.rates, options.seed, max_steps)
   groups.order_of(sequence, grouped, items.size)
 }
 

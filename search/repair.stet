@@ -81,6 +81,9 @@ type Search {
   claim are_windows(@suspects, @tallies)
   claim every limit, tally in @tallies { has_crowded(@suspects, limit, tally) }
 
+// A sequence, and the steps that its repairs used.
+pub data Repaired { sequence: List<Size>, steps: Int }
+
 // Returns the best sequence that it finds. It starts from `sequence`, or from the items' given
 // order if that keeps the ranges and is less crowded. It stops when nothing is crowded but by pins,
 // or after `max_steps`.
@@ -91,23 +94,25 @@ pub fn repair(
   tail: [Traits],
   seed: Int,
   max_steps: Size,
-) -> List<Size> {
+) -> Repaired {
   proved require can_search(sequence, groups, limits, tail), is_in_place(sequence, groups)
-  claim is_sequence_of(result, groups) and is_in_place(result, groups)
+  claim is_sequence_of(result.sequence, groups) and is_in_place(result.sequence, groups)
+  claim result.steps >= steps_per_pick * Search.pick_move.calls.size
   claim before Search.run(_, given) { given == max_steps }
   claim before Search.pick_move(_) { steps_per_pick * Search.pick_move.calls.size < max_steps }
 
-  if not has_choice(groups) { return sequence }
+  if not has_choice(groups) { return Repaired { sequence, steps: 0 } }
 
   penalty = penalty_of(sequence, groups, limits, tail)
-  if penalty == 0 { return sequence }
+  if penalty == 0 { return Repaired { sequence, steps: 0 } }
 
   as_given = given_sequence(groups)
   is_better =
     keeps_ranges(as_given, groups) and penalty_of(as_given, groups, limits, tail) < penalty
   start = if is_better { as_given } else { sequence }
   var search = Search.new(start, groups, limits, tail, seed)
-  search.run(max_steps)
+  best = search.run(max_steps)
+  Repaired { sequence: best, steps: search.steps }
 }
 
 fn has_choice(groups: [Group]) -> Bool { groups.count(group => not group.places.is_pin()) >= 2 }
@@ -174,6 +179,7 @@ fn Search.run(edit self, max_steps: Size) -> List<Size> {
   }
 
   claim @penalty <= @forced or @steps >= max_steps
+  claim @steps >= old @steps + steps_per_pick * Search.pick_move.calls.size
   claim is_sequence_of(result, old @groups) and is_in_place(result, old @groups)
 
   var best = @sequence, best_penalty = @penalty

@@ -17,11 +17,11 @@ const sample_size = 4
 // Weighing one trait's gap at one place takes about as long as looking at this many windows.
 const steps_per_gap = 2
 
-// Returns a sequence that's no more crowded than `repaired`. It starts from `paced` if that allows,
-// and smooths it for up to `max_steps`.
+// Returns a sequence that's no more crowded than `repaired`. It repairs `paced` with the steps that
+// are left, starts from that if it's good enough, and smooths it for up to `max_steps` more.
 pub fn spread(
   take paced: List<Size>,
-  take repaired: List<Size>,
+  repaired: Repaired,
   groups: [Group],
   limits: [Limit],
   tail: [Traits],
@@ -30,18 +30,31 @@ pub fn spread(
   max_steps: Size,
 ) -> List<Size> {
   proved require can_search(paced, groups, limits, tail), is_in_place(paced, groups)
-  proved require can_search(repaired, groups, limits, tail), is_in_place(repaired, groups)
+  proved require can_search(repaired.sequence, groups, limits, tail)
+  proved require is_in_place(repaired.sequence, groups), repaired.steps >= 0
   proved require rates.size == limits.size
   claim is_sequence_of(result, groups) and is_in_place(result, groups)
+  claim before Search.pick_move(_) {
+    repaired.steps + steps_per_pick * Search.pick_move.calls.size < max_steps
+  }
 
-  if not has_choice(groups) { return repaired }
-
-  is_no_worse =
-    penalty_of(paced, groups, limits, tail) <= penalty_of(repaired, groups, limits, tail)
-  start = if is_no_worse { paced } else { repaired }
+  if not has_choice(groups) { return repaired.sequence }
 
   // Setting up a search takes memory, and about a step, for each item and limit.
-  if i128(start.size) * limits.size >= max_steps { return start }
+  can_set_up = i128(paced.size) * limits.size < max_steps
+
+  most_penalty = penalty_of(repaired.sequence, groups, limits, tail)
+  var start = paced, penalty = penalty_of(start, groups, limits, tail)
+  if penalty > most_penalty and can_set_up and repaired.steps < max_steps {
+    // It doesn't go on once it's stuck, since there's a sequence to fall back on.
+    var repairs = Search.new(start, groups, limits, tail, seed)
+    spend(edit repairs.steps, repaired.steps)
+    repairs.descend(max_steps)
+    (start, penalty) = (repairs.sequence, repairs.penalty)
+  }
+
+  if penalty > most_penalty { start = repaired.sequence }
+  if not can_set_up { return start }
 
   var search = Search.new(start, groups, limits, tail, seed)
   search.smooth(rates, max_steps)

@@ -98,6 +98,22 @@ test "a batch that can't fit is spread too" {
   expect plan.violations.size == 10 and worst_drift(plan, items, limits) < 1.0
 }
 
+test "a tight batch is spread, though its first pass has to be repaired" {
+  cars = cars_that_fit(300, 0.9, each(0..3)).sorted()
+  plan = arrange(cars, car_limits, [], Options { ..evenly, max_steps: 20_000_000 })
+  expect plan.violations == [] and worst_drift(plan, cars, car_limits) <= 2.5
+}
+
+test "a large batch is spread around its pins, even if it fits as it's given" {
+  // The usual plan has the options at the front. Every 50th of its cars keeps its place.
+  slack = cars_that_fit(2_000, 0.2, 0)
+  cars = arrange(slack, car_limits).order.map(car => slack[car])
+  pins = List.filled_by(40, at => pin(50 * at, 50 * at))
+  plan = arrange_within(cars, car_limits, pins, [], Options { ..evenly, max_steps: 4_000_000 })
+  expect plan.violations == [] and keeps(plan.order, pins)
+  expect worst_drift(plan, cars, car_limits) <= 2.0
+}
+
 test "it stops when the traits are even, however many steps it may take" {
   songs = ten_loud_of_sixty()
   plan = arrange(songs, song_limits, [], Options { ..evenly, max_steps: Size.largest() })
