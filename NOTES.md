@@ -2,7 +2,7 @@
 
 ## Open questions
 - **Should a more even plan ever be worth more crowding?** I took it that it isn't: ranges outrank limits, and limits outrank spreading. So a trait keeps its drift if only a more crowded order would lower it.
-- **Should spreading share `max_steps` with the repairs?** I gave it as many steps again. The repairs use all of theirs on a batch that can't fit, so sharing would leave such a batch either unspread or more crowded.
+- **Should spreading share `max_steps` with the repairs?** Any repairs that it needs do, but its smoothing gets a quarter as many steps on top. The repairs use all of theirs on a batch that can't fit, so sharing them all would leave such a batch either unspread or more crowded.
 
 ## Rules that must always hold
 1. The order holds each of my items exactly once.
@@ -21,7 +21,7 @@
 14. Ranges that rule out no place don't change the plan.
 15. Spreading evenly never changes whether a call is refused, or what the refusal says.
 16. A plan that's spread evenly is never more crowded than the one that I'd get with the switch off.
-17. Spreading starts no move once it has used `max_steps` of its own.
+17. Spreading's repairs count toward `max_steps`, and its smoothing starts no move once it has used a quarter as many of its own.
 
 ## Other rules
 - A trait that's listed twice on an item counts once.

@@ -200,3 +200,11 @@ test "weighing a move's evening is charged for its work" {
   _ = search.sampled_evening(move, rates)
   expect search.steps == 4 * (2 + 2 * 2)  // Drawing each place, and each trait there.
 }
+
+test "smoothing uses all its steps while it gains, and at most one move more" (max_steps: Steps) {
+  grouped = free_groups(List.filled(5, models[1]) + List.filled(15, models[0]), rules)
+  var search = Search.new(given_sequence(grouped), grouped, rules, [], 0)
+  search.steps = 0
+  search.smooth(Pace.new(grouped, rules, 20).rates, max_steps)
+  expect max_steps <= search.steps < max_steps + 200
+}

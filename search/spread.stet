@@ -3,6 +3,10 @@
 
 part of repair
 
+// Smoothing gets this part of `max_steps` on top of the repairs', which may have used them all.
+// More would take a day of 10,000 cars with ranges too near its ten seconds.
+const smoothing_divisor = 4
+
 // A round has this many moves, and more for each item. It's the last if it takes less than
 // `least_gain_per_item` off the traits' unevenness.
 const moves_per_round = 5_000
@@ -18,7 +22,7 @@ const sample_size = 4
 const steps_per_gap = 2
 
 // Returns a sequence that's no more crowded than `repaired`. It repairs `paced` with the steps that
-// are left, starts from that if it's good enough, and smooths it for up to `max_steps` more.
+// are left, starts from that if it's good enough, and then smooths it.
 pub fn spread(
   take paced: List<Size>,
   repaired: Repaired,
@@ -34,6 +38,7 @@ pub fn spread(
   proved require is_in_place(repaired.sequence, groups), repaired.steps >= 0
   proved require rates.size == limits.size
   claim is_sequence_of(result, groups) and is_in_place(result, groups)
+  claim before Search.try_smoothing(search, _) { search.steps < max_steps / 4 }
   claim before Search.pick_move(_) {
     repaired.steps + steps_per_pick * Search.pick_move.calls.size < max_steps
   }
@@ -41,11 +46,11 @@ pub fn spread(
   if not has_choice(groups) { return repaired.sequence }
 
   // Setting up a search takes memory, and about a step, for each item and limit.
-  can_set_up = i128(paced.size) * limits.size < max_steps
+  set_up_steps = i128(paced.size) * limits.size
 
   most_penalty = penalty_of(repaired.sequence, groups, limits, tail)
   var start = paced, penalty = penalty_of(start, groups, limits, tail)
-  if penalty > most_penalty and can_set_up and repaired.steps < max_steps {
+  if penalty > most_penalty and repaired.steps + set_up_steps < max_steps {
     // It doesn't go on once it's stuck, since there's a sequence to fall back on.
     var repairs = Search.new(start, groups, limits, tail, seed)
     spend(edit repairs.steps, repaired.steps)
@@ -54,10 +59,11 @@ pub fn spread(
   }
 
   if penalty > most_penalty { start = repaired.sequence }
-  if not can_set_up { return start }
 
+  smoothing_steps = max_steps / smoothing_divisor
+  if set_up_steps >= smoothing_steps { return start }
   var search = Search.new(start, groups, limits, tail, seed)
-  search.smooth(rates, max_steps)
+  search.smooth(rates, smoothing_steps)
   search.sequence
 }
 

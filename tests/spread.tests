@@ -109,7 +109,7 @@ test "a large batch is spread around its pins, even if it fits as it's given" {
   slack = cars_that_fit(2_000, 0.2, 0)
   cars = arrange(slack, car_limits).order.map(car => slack[car])
   pins = List.filled_by(40, at => pin(50 * at, 50 * at))
-  plan = arrange_within(cars, car_limits, pins, [], Options { ..evenly, max_steps: 4_000_000 })
+  plan = arrange_within(cars, car_limits, pins, [], Options { ..evenly, max_steps: 16_000_000 })
   expect plan.violations == [] and keeps(plan.order, pins)
   expect worst_drift(plan, cars, car_limits) <= 2.0
 }
