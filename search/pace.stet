@@ -13,7 +13,7 @@ pub type Rate = F64
 // run a little ahead, the more so the more it has. These were tuned on tight lines of cars.
 const group_weight = 0.3
 const lead_per_trait = 0.15
-const most_lead = 1.0
+const most_lead = 2.0
 
 // `rates` has an entry for each limit, and `head_starts` for each group. Only the first of a
 // trait's limits has its rate, so that traits matter alike however many limits each has.
