@@ -62,3 +62,23 @@ pub fn Pace.group_pull(self, group: Size, size: Size, left: Int, place: Size) ->
 fn Pace.lag(self, rate: Rate, left: Int, place: Size) -> F64 {
   F64(left) - rate * F64(@batch_size - place - 1)
 }
+
+// The sum, over traits and places, of the square of the gap between a trait's count and its share.
+// This leaves out a part that's the same for every order, and so has only to look at how far each
+// of a trait's items is from its ideal place.
+pub fn unevenness(sequence: [Size], groups: [Group], rates: [Rate?]) -> F64 {
+  proved require every group in sequence { group < groups.size }
+  proved require every group in groups { are_limits(group.limits, rates.size) }
+
+  var counts = List.filled(rates.size, 0.0), total = 0.0
+  for place, group in sequence {
+    for limit in groups[group].limits {
+      rate = rates[limit] else continue
+      ideal = (counts[limit] + 0.5) / rate - 0.5
+      total += rate * (F64(place) - ideal).powi(2)
+      counts[limit] += 1.0
+    }
+  }
+
+  total
+}

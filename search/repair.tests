@@ -166,7 +166,7 @@ test "choosing a move is charged more only if the ranges make many groups" {
   expect search.steps == charge
 }
 
-test "smoothing keeps the bookkeeping, and never adds crowding" (
+test "smoothing keeps the bookkeeping, and adds neither crowding nor unevenness" (
   picks: List<Model>,
   tail_picks: List<Model>,
   seed: Int,
@@ -178,7 +178,10 @@ test "smoothing keeps the bookkeeping, and never adds crowding" (
   var search = Search.new(given_sequence(grouped), grouped, rules, tail, seed)
   for _ in 0..30 {
     before = search.penalty
-    expect search.try_smoothing(rates) >= 0.0
+    uneven = unevenness(search.sequence, grouped, rates)
+    gain = search.try_smoothing(rates)
+    expect gain >= 0.0
+      and (uneven - gain - unevenness(search.sequence, grouped, rates)).abs() < 1e-6
     fresh = Search.new(search.sequence, grouped, rules, tail, seed)
     expect search.tallies == fresh.tallies and search.penalty <= before
   }

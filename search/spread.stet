@@ -22,7 +22,7 @@ const sample_size = 4
 const steps_per_gap = 2
 
 // Returns a sequence that's no more crowded than `repaired`. It repairs `paced` with the steps that
-// are left, starts from that if it's good enough, and then smooths it.
+// are left, starts from that if it's the better one, and then smooths it.
 pub fn spread(
   take paced: List<Size>,
   repaired: Repaired,
@@ -58,7 +58,12 @@ pub fn spread(
     (start, penalty) = (repairs.sequence, repairs.penalty)
   }
 
-  if penalty > most_penalty { start = repaired.sequence }
+  // Narrow ranges can leave the usual sequence the more even one.
+  is_less_even = has_ranges(groups, start.size)
+    and unevenness(start, groups, rates) > unevenness(repaired.sequence, groups, rates)
+  if penalty > most_penalty or (penalty == most_penalty and is_less_even) {
+    start = repaired.sequence
+  }
 
   smoothing_steps = max_steps / smoothing_divisor
   if set_up_steps >= smoothing_steps { return start }

@@ -114,6 +114,22 @@ test "a large batch is spread around its pins, even if it fits as it's given" {
   expect worst_drift(plan, cars, car_limits) <= 2.0
 }
 
+test "a day that's even already stays so, within narrow ranges" {
+  options: List<(Text, Int)> = [("a", 3), ("b", 2), ("c", 5), ("d", 4), ("e", 7)]
+  cars = List<Traits>.filled_by(
+    1_000,
+    car => options.filter(option => car % option.1 == 0).map(option => option.0),
+  )
+  ranges = List.filled_by(cars.size, item => Range {
+    item,
+    earliest: item - 7 * item % 41,
+    latest: item + 11 * item % 43,
+  })
+
+  plan = arrange_within(cars, car_limits, ranges, [], Options { ..evenly, max_steps: 4_000_000 })
+  expect plan.violations == [] and worst_drift(plan, cars, car_limits) <= 1.0
+}
+
 test "it stops when the traits are even, however many steps it may take" {
   songs = ten_loud_of_sixty()
   plan = arrange(songs, song_limits, [], Options { ..evenly, max_steps: Size.largest() })
