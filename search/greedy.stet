@@ -98,20 +98,16 @@ pub fn first_sequence(
     prove any count in unplaced { count > 0 }
     group = if pace is some(kept) {
       choices = candidates(place, open, unplaced, groups)
-      best_of(
-        choices,
-        groups,
-        scores,
-        (at, pull) => pull + kept.group_pull(at, groups[at].members.size, unplaced[at], place),
-      )
+      extras = choices.map(at => kept.group_pull(at, groups[at].members.size, unplaced[at], place))
+      best_of(choices, groups, scores, _ => 1.0, extras)
     } else if is_ranged {
       // Going by tightness alone would use up the demanding items that could wait, and leave those
       // that can't to come due together.
       choices = candidates(place, open, unplaced, groups)
-      best_of(choices, groups, scores, (at, pull) => pull * urgency(groups[at].places, place))
+      best_of(choices, groups, scores, places => 1.0 / (F64(places.last) - F64(place) + 1.0))
     } else {
       proof any_may_go_next(unplaced, groups, place, size)
-      best_of(open, groups, scores, (_, pull) => pull)
+      best_of(open, groups, scores, _ => 1.0)
     }
 
     proof stays_on_time(unplaced, groups, place, group)
@@ -176,15 +172,16 @@ fn candidates(place: Size, open: [Size], unplaced: [Int], groups: [Group]) -> Li
   found
 }
 
-fn urgency(places: Stretch, place: Size) -> F64 { 1.0 / (F64(places.last) - F64(place) + 1.0) }
-
-// `adjust` makes a group's pull from that of its traits. The first of equal groups wins.
+// A group's pull is scaled by the `urgency` of its places, and then its entry in `extras` is added.
+// The first of equal groups wins.
 fn best_of(
   choices: [Size],
   groups: [Group],
   scores: [Score],
-  adjust: fn(Size, F64) -> F64,
+  urgency: fn(Stretch) -> F64,
+  extras: [F64] = [],
 ) -> Size {
+  proved require extras.is_empty() or extras.size == choices.size
   proved require choices.all(group => group < groups.size)
   proved require every group in groups { are_limits(group.limits, scores.size) }
   proved require scores.size <= max_limits,
@@ -200,7 +197,8 @@ fn best_of(
       score.pull += scores[limit].pull
     }
 
-    score.pull = adjust(group, score.pull)
+    score.pull *= urgency(groups[group].places)
+    if not extras.is_empty() { score.pull += extras[at] }
     if at == 0 or score.beats(best) { (choice, best) = (group, score) }
   }
 

@@ -82,7 +82,7 @@ type Search {
   claim every limit, tally in @tallies { has_crowded(@suspects, limit, tally) }
 
 // A sequence, and the steps that its repairs used.
-pub data Repaired { sequence: List<Size>, steps: Int }
+pub data Repaired { sequence: List<Size>, steps: Int } where steps >= 0
 
 // Returns the best sequence that it finds. It starts from `sequence`, or from the items' given
 // order if that keeps the ranges and is less crowded. It stops when nothing is crowded but by pins,
@@ -179,6 +179,7 @@ fn Search.run(edit self, max_steps: Size) -> List<Size> {
   }
 
   claim @penalty <= @forced or @steps >= max_steps
+  claim @steps >= old @steps
   claim @steps >= old @steps + steps_per_pick * Search.pick_move.calls.size
   claim is_sequence_of(result, old @groups) and is_in_place(result, old @groups)
 
@@ -251,6 +252,9 @@ fn Search.descend(edit self, max_steps: Size) {
   proved require @steps >= 0
   claim @steps >= old @steps
   claim @steps >= old @steps + steps_per_pick * Search.pick_move.calls.size
+  claim before Search.pick_move(_) {
+    old @steps + steps_per_pick * Search.pick_move.calls.size < max_steps
+  }
 
   pairs = @leeway?.pairs else i128(@sequence.size) * @sequence.size
   var since_gain = 0
@@ -530,6 +534,7 @@ fn note_crowded(
 // The count can stop at the largest Int, which is past any `max_steps`.
 fn spend(edit steps: Int, work: Size) {
   claim steps >= old steps
+  claim steps == min(old steps + work, Int.max_value())
 
   steps = steps.saturating_add(work)
 }

@@ -35,7 +35,7 @@ pub fn spread(
 ) -> List<Size> {
   proved require can_search(paced, groups, limits, tail), is_in_place(paced, groups)
   proved require can_search(repaired.sequence, groups, limits, tail)
-  proved require is_in_place(repaired.sequence, groups), repaired.steps >= 0
+  proved require is_in_place(repaired.sequence, groups)
   proved require rates.size == limits.size
   claim is_sequence_of(result, groups) and is_in_place(result, groups)
   claim before Search.try_smoothing(search, _) { search.steps < max_steps / 4 }
