@@ -2,7 +2,9 @@
 // has to take under ten seconds.
 
 import random
-import spacing { Limit, Overbooked, Plan, Range, Traits, arrange_anyway_within, arrange_within }
+import spacing {
+  Limit, Options, Overbooked, Plan, Range, Traits, arrange_anyway_within, arrange_within,
+}
 
 const size = 10_000
 const time_allowed = 10s
@@ -34,6 +36,10 @@ fn promises() -> List<Range> {
   })
 }
 
+fn manner(options: Options) -> Str {
+  if options.spread_evenly { ", spread evenly" } else { "" }
+}
+
 fn finish(title: Str, start: MonotonicTime) {
   taken = Clock.monotonic() - start
   Console.print("{title}: {taken.ms()} ms")
@@ -49,16 +55,16 @@ fn check_kept(plan: Plan, ranges: [Range]) {
   }
 }
 
-fn check_day() {
+fn check_day(options: Options) {
   start = Clock.monotonic()
-  plan = arrange_within(cars(), limits, promises())
-  finish("a day that fits", start)
+  plan = arrange_within(cars(), limits, promises(), [], options)
+  finish("a day that fits{manner(options)}", start)
   check_kept(plan, promises())
   if not plan.violations.is_empty() { panic("it didn't find an order that fits") }
 }
 
 // The search uses all of its default steps.
-fn check_hopeless(reach: Size) {
+fn check_hopeless(reach: Size, options: Options) {
   var rng = random.new(1)
   items = List.filled_by(size, _ => limits.filter(_ => rng.chance(0.5)).map(limit => limit.name))
   ranges = List.filled_by(size, item => {
@@ -70,8 +76,8 @@ fn check_hopeless(reach: Size) {
   })
 
   start = Clock.monotonic()
-  plan = arrange_anyway_within(items, limits, ranges)
-  finish("a day that can't fit, with ranges that reach {reach} places", start)
+  plan = arrange_anyway_within(items, limits, ranges, [], options)
+  finish("a day that can't fit, with ranges that reach {reach} places{manner(options)}", start)
   check_kept(plan, ranges)
   if plan.violations.is_empty() { panic("the day was meant to be hopeless") }
 }
@@ -108,9 +114,13 @@ fn check_nearly_pinned() {
 }
 
 fn main() {
-  check_day()
+  check_day(Options {})
   check_refusal()
   check_nearly_pinned()
-  check_hopeless(20)
-  check_hopeless(5_000)
+  check_hopeless(20, Options {})
+  check_hopeless(5_000, Options {})
+
+  evenly = Options { spread_evenly: true }
+  check_day(evenly)
+  check_hopeless(5_000, evenly)
 }
