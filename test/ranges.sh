@@ -3,5 +3,5 @@
 # three times as long.
 set -eu
 
-stet build test/timed/ranges.stet -o tmp/timed-ranges
+stet build timed/ranges.stet -o tmp/timed-ranges
 tmp/timed-ranges
