@@ -59,7 +59,7 @@ pub data Options {
   max_steps: Size? = none,
 
   // Whether each trait should keep pace with the batch from start to end, and not just meet its
-  // limits. It never makes a plan more crowded.
+  // limits. It never makes a plan more crowded, and may use a quarter of `max_steps` more.
   spread_evenly: Bool = false,
 }
 
@@ -308,6 +308,12 @@ fn search(
   claim before repair.repair(max_steps: given) {
     if options.max_steps is some(wanted) { given == wanted } else { given <= most_default_steps }
   }
+
+  claim before repair.spread(max_steps: given) {
+    if options.max_steps is some(wanted) { given == wanted } else { given <= most_default_steps }
+  }
+
+  claim if not options.spread_evenly { repair.spread never called }
 
   if tail.size + items.size > max_places or limits.size > max_limits { too_large() }
 
