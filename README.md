@@ -68,14 +68,34 @@ A call that's refused fails before any search, with the first of these that appl
 | `Overbooked { first, last, items }` | The places from `first` to `last`, both included, are fewer than the `items` whose allowed places all lie there. Those are in rising order. Of several such stretches, it's the one that ends first, and of those the shortest. |
 | `TooCommon { shortages }` | A trait is too common, which takes no account of ranges. `arrange_anyway_within` never fails with this. |
 
+## Spreading evenly
+Limits only keep items apart, so a trait with room to spare is packed at the front. With `spread_evenly`, each trait keeps pace with the batch from start to end. It's off unless you set it, and works with all four ways of ordering. Add `Options` to the import.
+
+```stet
+playlist = List<Traits>.filled(3, ["loud"]) + List<Traits>.filled(9, [])
+
+packed = spacing.arrange(playlist, limits)
+Console.print(packed.order.map(at => if at < 3 { "#" } else { "." }).join(""))  // #.#.#.......
+
+spread = spacing.arrange(playlist, limits, options: Options { spread_evenly: true })
+Console.print(spread.order.map(at => if at < 3 { "#" } else { "." }).join(""))  // ..#..#....#.
+```
+
+A trait's share of the first m places is m, times the number of the batch's items that have it, divided by the batch's size. Its **drift** is the furthest that its real count there gets from that share, for any m. The tail counts toward neither.
+- The switch keeps every trait's drift small, but not always the least possible. On a line of cars it's about 1, and 2 to 4 if the line is very tight or has millions of cars.
+- All traits matter alike, however many limits each has. One that its limits leave free isn't spread.
+- **Ranges and limits outrank it.** The plan is never more crowded than with the switch off, and a call is refused just as it would be. So ranges or limits can force a large drift, and a large batch that's very tight or can't fit may keep one that another order would avoid. The plan doesn't report it.
+
+The package makes the usual plan, and then a second first pass that goes by pace. If that's more crowded, it's repaired with what's left of `max_steps`, even though the usual plan fits, and dropped if that fails. Then the order is smoothed by moves that add no crowding, for up to a quarter of `max_steps` more. So raise `max_steps` to spread harder, and don't set it near 0, which may leave the usual plan as it is. Smoothing takes as much memory as repairs do, and is skipped if it would have fewer steps than the items times the limits.
+
 ## The search
-It groups identical items, places the tightest traits first, and repairs crowded windows by swaps and reversals. Items with the same traits and the same allowed places keep their given order. It aims only to meet the limits, so a trait with room to spare tends to come early.
+It groups identical items, places the tightest traits first, and repairs crowded windows by swaps and reversals. Items with the same traits and the same allowed places keep their given order. Unless you spread evenly, it aims only to meet the limits, so a trait with room to spare tends to come early.
 
 If your order keeps the ranges, and is less crowded than the first pass's, the repairs start from it. So a batch that fits as it's given, ranges included, gets a plan that fits, and planning it again never makes things worse. Crowding is the sum of the squares of what the batch puts each window over by, so a plan may list more windows than your order had, if they're less far over.
 
 **Always look at `plan.violations`.** Traits that each fit alone may not fit together, and on a very tight batch the search may miss an order that exists. With ten traits that are each near their room, it misses more often than not from about 30 items up. Ranges leave fewer moves, so it misses sooner with them: if every item has a narrow range, a large or tight batch often keeps some crowding that another order would avoid. It stops when nothing is left to mend, or only pinned items crowd the line, or after `Options { max_steps }`, which by default is a few seconds' worth at most. Raise that, or try another `seed`, to search harder. The repairs begin by looking at every window, which takes about one step for each item and limit, and 8 more for each window that's crowded, so a smaller `max_steps` repairs nothing. A move among thousands of different ranges takes longer, and so uses more steps.
 
-**`max_steps` limits only the repairs.** The rest of a call takes time that grows with the items times the limits that they come under, and with the items times the traits of all the distinct items. Items with different allowed places count as distinct. Repairs, if any are needed, take about 4 bytes for each item and limit, and more for each crowded window. Limits for traits that are in neither the batch nor the tail cost next to nothing, and so does the part of the tail that no window reaches.
+**`max_steps` limits only the repairs and the smoothing.** The rest of a call takes time that grows with the items times the limits that they come under, and with the items times the traits of all the distinct items. Items with different allowed places count as distinct. Repairs, if any are needed, take about 4 bytes for each item and limit, and more for each crowded window. Limits for traits that are in neither the batch nor the tail cost next to nothing, and so does the part of the tail that no window reaches.
 
 | On one core | Time |
 |-|-|
@@ -87,10 +107,12 @@ If your order keeps the ranges, and is less crowded than the first pass's, the r
 | 100,000 cars with 20 options, most of them unlike any other | over a minute |
 | 100,000 songs by 20,000 artists | about two minutes |
 
+Spreading evenly takes about 0.3 s for 10,000 cars, and typically 1 or 2 s more than the table says for 100,000, or for 10,000 with ranges. It takes a few seconds for 10,000 songs by 1,000 artists, and makes the batches that take 20 s or more take two to five times as long.
+
 To go faster, split the batch into well-mixed parts of a few thousand items, and give each the end of the line so far as its tail.
 
 ## What's proved
-For every call that returns or fails:
+For every call that returns or fails, with `spread_evenly` on or off:
 - The order holds each item exactly once.
 - The violations are exactly those found by counting each window afresh, including windows that reach into the tail.
 - None is listed exactly when no stretch that ends in the batch, and is at most `in_any` long, has more than `at_most` of the trait.
@@ -102,8 +124,8 @@ For every call that returns or fails:
 
 For every call:
 - It ends.
-- It doesn't panic, except that the four calls that make a plan do on 2^32 or more items, tail included, or more than 2^30 limits. That's the one `panic` that `stet add` mentions. Your release will still count some 80 run-time checks in the package, which are compiled in although they're proved never to fail.
-- The repairs start no move once `max_steps` are used, and each move uses at least 20.
+- It doesn't panic, except that the four calls that make a plan do on 2^32 or more items, tail included, or more than 2^30 limits. That's the one `panic` that `stet add` mentions. Your release will still count some 90 run-time checks in the package, which are compiled in although they're proved never to fail.
+- The repairs start no move once `max_steps` are used, and each move uses at least 20. That counts the repairs for spreading evenly too. Smoothing starts no move once it has counted a quarter of `max_steps`.
 - It uses no clock, no outside randomness and no other port, so the same input gives the same plan. The compiler checks that.
 
 The proofs don't cover running out of memory, and they take the claims of Stet's own libraries as given. The few that std marks `assumed`, such as that a sort only asks for the keys of its own items, aren't proved anywhere.
@@ -111,8 +133,9 @@ The proofs don't cover running out of memory, and they take the claims of Stet's
 ## What's only tested
 - How good the order is. Small batches are compared with trying every order, and large ones are made from lines that are known to fit.
 - That a plan is never more crowded than the order that you gave, if that keeps the ranges.
+- How small the drift is, that a trait's number of limits doesn't weigh on it, and that a plan is never more crowded for being spread evenly.
 - That ranges which rule out no place don't change the plan.
-- That the repairs stop early just when nothing is left to mend. It's proved that once they've begun, they go on until their steps are used or their own window counts show no more crowding than they put down to pinned items, which is none without pins. That those counts match the real line, and that the pins do force that much, is only tested. The listed violations don't depend on them.
+- That the repairs stop early just when nothing is left to mend. It's proved that once those of the usual plan have begun, they go on until their steps are used or their own window counts show no more crowding than they put down to pinned items, which is none without pins. That those counts match the real line, and that the pins do force that much, is only tested. The listed violations don't depend on them.
 - That steps stand for time. Each part of a move is checked to be charged, and large batches that can't fit are run against the clock.
 - That unused limits and the far part of the tail don't change the order, and take little time.
 - That items with the same traits and allowed places keep their order, and that shortages come in the order of the limits.

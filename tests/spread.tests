@@ -183,3 +183,9 @@ test "the switch never changes a refusal" (
     .map(((item, earliest, latest)) => Range { item, earliest, latest })
   expect refusal(items, limits, ranges, true) == refusal(items, limits, ranges, false)
 }
+
+test "three loud songs of twelve are spread, as in README.md" {
+  songs = batch("a a a " + "- ".repeat(9))
+  expect places_of("a", arrange(songs, song_limits), songs) == [0, 2, 4]
+  expect places_of("a", arrange(songs, song_limits, [], evenly), songs) == [2, 5, 10]
+}
