@@ -112,20 +112,22 @@ Spreading evenly takes about 0.3 s for 10,000 cars, and typically 1 or 2 s more 
 To go faster, split the batch into well-mixed parts of a few thousand items, and give each the end of the line so far as its tail.
 
 ## What's proved
+The proofs show that a plan tells the truth and keeps your ranges, and that a refusal is right. They don't show that the order is a good one, or that it's spread at all.
+
 For every call that returns or fails, with `spread_evenly` on or off:
 - The order holds each item exactly once.
 - The violations are exactly those found by counting each window afresh, including windows that reach into the tail.
-- None is listed exactly when no stretch that ends in the batch, and is at most `in_any` long, has more than `at_most` of the trait.
+- The list of violations is empty exactly when the order fits: no stretch of up to `in_any` places that ends in the batch has more than `at_most` of a trait.
 - Every item of a plan is within all of its ranges.
 - A call fails with `NoLimit` exactly when some trait has no limit, and the name in it is such a trait.
 - Otherwise a call with ranges fails with `NoSuchItem`, `NoPlace` or `Overbooked` exactly when the table under "Ranges" says, and the failure holds just what the table says. It doesn't search then, and no order of the batch would keep the ranges.
-- Otherwise `arrange` and `arrange_within` fail with `TooCommon` exactly when some trait is too common, as "Windows" defines that, so what the tail is over by alone never causes it. They don't search then, and no order of the batch would fit.
+- Otherwise `arrange` and `arrange_within` fail with `TooCommon` exactly when some trait is too common, as "Windows" defines that. They don't search then, and no order of the batch would fit. Crowding that's only the tail's doing never causes this.
 - `TooCommon` and `shortages` list each trait that's too common, once, and no other. Its `count` is how many of the batch's items have it. Its `room` is exact: in a batch of that size, the trait is too common just when more than `room` items have it.
 
 For every call:
 - It ends.
 - It doesn't panic, except that the four calls that make a plan do on 2^32 or more items, tail included, or more than 2^30 limits. That's the one `panic` that `stet add` mentions. Your release will still count some 90 run-time checks in the package, which are compiled in although they're proved never to fail.
-- The repairs start no move once `max_steps` are used, and each move uses at least 20. That counts the repairs for spreading evenly too. Smoothing starts no move once it has counted a quarter of `max_steps`.
+- The repairs start no move once they've counted `max_steps`, and smoothing starts none once it has counted a quarter as many. All the repairs together, including those for spreading evenly, try at most one move for every 20 of `max_steps`. This limits the moves, and not the time or memory that a call takes.
 - It uses no clock, no outside randomness and no other port, so the same input gives the same plan. The compiler checks that.
 
 The proofs don't cover running out of memory, and they take the claims of Stet's own libraries as given. The few that std marks `assumed`, such as that a sort only asks for the keys of its own items, aren't proved anywhere.
@@ -135,7 +137,7 @@ The proofs don't cover running out of memory, and they take the claims of Stet's
 - That a plan is never more crowded than the order that you gave, if that keeps the ranges.
 - How small the drift is, that a trait's number of limits doesn't weigh on it, and that a plan is never more crowded for being spread evenly.
 - That ranges which rule out no place don't change the plan.
-- That the repairs stop early just when nothing is left to mend. It's proved that once those of the usual plan have begun, they go on until their steps are used or their own window counts show no more crowding than they put down to pinned items, which is none without pins. That those counts match the real line, and that the pins do force that much, is only tested. The listed violations don't depend on them.
+- That the repairs stop early only when nothing is left to mend. It's proved that the usual plan's repairs, once begun, go on until their steps are used or, by their own count, only pinned items crowd the line. That their count is right is only tested, but the listed violations don't depend on it. On a very large batch, the steps can be used up before the first move.
 - That steps stand for time. Each part of a move is checked to be charged, and large batches that can't fit are run against the clock.
 - That unused limits and the far part of the tail don't change the order, and take little time.
 - That items with the same traits and allowed places keep their order, and that shortages come in the order of the limits.
