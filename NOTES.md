@@ -1,8 +1,7 @@
 # Notes
 
 ## Open questions
-- **Should a more even plan ever be worth more crowding?** I took it that it isn't: ranges outrank limits, and limits outrank spreading. So a trait keeps its drift if only a more crowded order would lower it.
-- **Should spreading share `max_steps` with the repairs?** Any repairs that it needs do, but its smoothing gets a quarter as many steps on top. The repairs use all of theirs on a batch that can't fit, so sharing them all would leave such a batch either unspread or more crowded.
+None.
 
 ## Rules that must always hold
 1. The order holds each of my items exactly once.
@@ -40,6 +39,9 @@
 The owner has settled these.
 - **A trait that's too common is refused, unless I order anyway.** A line has to run regardless.
 - **A trait with no limit is refused,** in the batch and in the tail. Otherwise a misspelled trait would go unspaced and unreported.
-- **Crowding is the sum of the squares of what each window is over by.** Several windows that are slightly over are preferred to one that's far over, and all limits weigh the same. A place near either end of the line is in fewer windows, so a trait that's far too common gathers there.
+- **Crowding is the sum of the squares of what the batch puts each window over by.** If the tail alone has put a window over, only what the batch adds is squared. Several windows that are slightly over are preferred to one that's far over, and all limits weigh the same. A place near either end of the line is in fewer windows, so a trait that's far too common gathers there.
 - **A very large, varied batch gets no rougher order.** The first pass weighs every distinct item for every place, and `max_steps` doesn't limit it, so 100,000 such items can take minutes.
 - **The search may miss an order that fits.** A plan lists what's left, and doesn't say whether no better order exists or none was found.
+- **Limits outrank spreading.** A trait keeps its drift if only a more crowded order would lower it.
+- **Smoothing gets a quarter of the steps on top.** Any repairs that spreading needs share `max_steps` with the usual ones, which use all of theirs on a batch that can't fit.
+- **A plan doesn't report its drift.** A large batch that's very tight, or keeps some crowding, may stay uneven.

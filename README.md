@@ -84,14 +84,15 @@ Console.print(spread.order.map(at => if at < 3 { "#" } else { "." }).join(""))  
 A trait's share of the first m places is m, times the number of the batch's items that have it, divided by the batch's size. Its **drift** is the furthest that its real count there gets from that share, for any m. The tail counts toward neither.
 - The switch keeps every trait's drift small, but not always the least possible. On a line of cars it's about 1, and 2 to 4 if the line is very tight or has millions of cars.
 - All traits matter alike, however many limits each has. One that its limits leave free isn't spread.
-- **Ranges and limits outrank it.** The plan is never more crowded than with the switch off, and a call is refused just as it would be. So ranges or limits can force a large drift, and a large batch that's very tight or can't fit may keep one that another order would avoid. The plan doesn't report it.
+- **Ranges and limits outrank it.** The plan is never more crowded than with the switch off, and a call is refused just as it would be. So ranges or limits can force a large drift.
+- **A large batch that's very tight, or keeps some crowding, may stay uneven,** even if another order would avoid that. A plan doesn't report its drift.
 
 The package makes the usual plan, and then a second first pass that goes by pace. If that's more crowded, it's repaired with what's left of `max_steps`, even though the usual plan fits, and dropped if that fails. Then the order is smoothed by moves that add no crowding, for up to a quarter of `max_steps` more. So raise `max_steps` to spread harder, and don't set it near 0, which may leave the usual plan as it is. Smoothing takes as much memory as repairs do, and is skipped if it would have fewer steps than the items times the limits.
 
 ## The search
 It groups identical items, places the tightest traits first, and repairs crowded windows by swaps and reversals. Items with the same traits and the same allowed places keep their given order. Unless you spread evenly, it aims only to meet the limits, so a trait with room to spare tends to come early.
 
-If your order keeps the ranges, and is less crowded than the first pass's, the repairs start from it. So a batch that fits as it's given, ranges included, gets a plan that fits, and planning it again never makes things worse. Crowding is the sum of the squares of what the batch puts each window over by, so a plan may list more windows than your order had, if they're less far over.
+If your order keeps the ranges, and is less crowded than the first pass's, the repairs start from it. So a batch that fits as it's given, ranges included, gets a plan that fits, and planning it again never makes things worse. Crowding is the sum of the squares of what the batch puts each window over by, so a plan may list more windows than your order had, if they're less far over. If the tail alone has put a window over, only what the batch adds is squared.
 
 **Always look at `plan.violations`.** Traits that each fit alone may not fit together, and on a very tight batch the search may miss an order that exists. With ten traits that are each near their room, it misses more often than not from about 30 items up. Ranges leave fewer moves, so it misses sooner with them: if every item has a narrow range, a large or tight batch often keeps some crowding that another order would avoid. It stops when nothing is left to mend, or only pinned items crowd the line, or after `Options { max_steps }`, which by default is a few seconds' worth at most. Raise that, or try another `seed`, to search harder. The repairs begin by looking at every window, which takes about one step for each item and limit, and 8 more for each window that's crowded, so a smaller `max_steps` repairs nothing. A move among thousands of different ranges takes longer, and so uses more steps.
 

@@ -58,6 +58,14 @@ test "it gets out of an order that no swap or reversal improves" {
   )
 }
 
+test "where the tail alone has put a window over, only what the batch adds counts" {
+  (items, tail) = (batch("b b a"), batch("- b a a"))
+  limits = [limit("a", 1, 5), limit("b", 1, 5)]
+  expect penalty(plain_violations(items, limits, tail), tail) == 7
+  expect penalty(arrange_anyway(items, limits, tail).violations, tail) == 5
+  expect_best(items, limits, tail)
+}
+
 type Steps = Int where 0 <= it <= 2_000
 
 test "a plan is never worse than the given order, however short the search" (
