@@ -96,7 +96,7 @@ If your order keeps the ranges, and is less crowded than the first pass's, the r
 
 **Always look at `plan.violations`.** Traits that each fit alone may not fit together, and on a very tight batch the search may miss an order that exists. With ten traits that are each near their room, it misses more often than not from about 30 items up. Ranges leave fewer moves, so it misses sooner with them: if every item has a narrow range, a large or tight batch often keeps some crowding that another order would avoid. It stops when nothing is left to mend, or only pinned items crowd the line, or after `Options { max_steps }`, which by default is a few seconds' worth at most. Raise that, or try another `seed`, to search harder. The repairs begin by looking at every window, which takes about one step for each item and limit, and 8 more for each window that's crowded, so a smaller `max_steps` repairs nothing. A move among thousands of different ranges takes longer, and so uses more steps.
 
-**`max_steps` limits only the repairs and the smoothing.** The rest of a call takes time that grows with the items times the limits that they come under, and with the items times the traits of all the distinct items. Items with different allowed places count as distinct. Repairs, if any are needed, take about 4 bytes for each item and limit, and more for each crowded window. Limits for traits that are in neither the batch nor the tail cost next to nothing, and so does the part of the tail that no window reaches.
+**`max_steps` limits only the repairs and the smoothing.** The rest of a call takes time that grows with the items times the limits that they come under, and with the items times the traits of all the distinct items. Items with different allowed places count as distinct. Repairs, if any are needed, take about 4 bytes for each item and limit, and more for each crowded window. A limit costs next to nothing if its trait is neither in the batch nor in the part of the tail that its windows reach. The part of the tail that no window reaches is only read through, in about 0.2 s for a million items.
 
 | On one core | Time |
 |-|-|

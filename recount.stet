@@ -3,7 +3,7 @@
 
 must not panic
 
-import ./limits { Limit, Traits, trait_names }
+import ./limits { Limit, Traits }
 
 // The places `start..end` hold `count` items with the limit's trait, which is too many. The batch's
 // first place is 0, and the tail's last is -1.
@@ -21,10 +21,13 @@ pub fn violations(line: [Traits], tail_size: Size, limits: [Limit]) -> List<Viol
   claim result == recounted(line, tail_size, limits)
   claim result.is_empty() == every limit in limits { keeps_limit(line, tail_size, limit) }
 
-  in_line = trait_names(line)
+  ends = trait_ends(line)
   var found = List<Violation>()
   for limit in limits {
-    if in_line.has(limit.name) {
+    // Counting takes a pass over the batch, and a long tail may have many traits that are out of
+    // their windows' reach.
+    reach = max(tail_size + 1 - limit.in_any, 0)
+    if ends.get(limit.name) is some(end) and end > reach {
       found.append(violations_of(line, tail_size, limit))
     } else {
       proof absent_is_clear(line, tail_size, limit, line.size)
@@ -32,6 +35,20 @@ pub fn violations(line: [Traits], tail_size: Size, limits: [Limit]) -> List<Viol
   }
 
   found
+}
+
+// For each trait, where the part of the line that has it ends.
+fn trait_ends(line: [Traits]) -> Map<Text, Size> {
+  claim every at, item in line {
+    every name in item { ends_after(result, name, at) }
+  }
+
+  var ends = Map<Text, Size>()
+  for at, item in line {
+    for name in item { ends[name] = at + 1 }
+  }
+
+  ends
 }
 
 fn violations_of(line: [Traits], tail_size: Size, limit: Limit) -> List<Violation> {
@@ -113,6 +130,10 @@ pub spec fn keeps_limit(line: [Traits], tail_size: Size, limit: Limit) -> Bool {
   }
 }
 
+spec fn ends_after(ends: Map<Text, Size>, name: Text, at: Int) -> Bool {
+  ends.get(name) is some(end) and end > at
+}
+
 proof fn part_holds_no_more(line: [Traits], name: Text, start: Int, end: Int) {
   require 0 <= start <= end <= line.size
   claim every to in start..end + 1 {
@@ -123,7 +144,10 @@ proof fn part_holds_no_more(line: [Traits], name: Text, start: Int, end: Int) {
 }
 
 proof fn absent_is_clear(line: [Traits], tail_size: Size, limit: Limit, end: Int) {
-  require not line.any(item => item.has(limit.name))
+  require every at in max(tail_size + 1 - limit.in_any, 0)..line.size {
+    not line[at].has(limit.name)
+  }
+
   decreases max(end, 0)
   claim recounted_up_to(line, tail_size, limit, end) == []
   claim keeps_limit(line, tail_size, limit)
