@@ -1,0 +1,52 @@
+// Plans playlists that have thousands of artists, plenty of room and some pinned songs, with the
+// default steps.
+
+import spacing { Limit, Options, Range, Traits, arrange_within }
+
+data Playlist { size: Size, artists: Size, pins: List<Range> }
+
+// Every sixth song is loud.
+fn is_loud(song: Size) -> Bool { song % 6 == 0 }
+
+// Pins `count` loud songs in a row, from `song` on, `gap` places apart.
+fn pins(count: Size, song: Size, first: Size, gap: Size) -> List<Range> {
+  List.filled_by(count, at => {
+    Range { item: song + 6 * at, earliest: first + gap * at, latest: first + gap * at }
+  })
+}
+
+fn loud_drift(order: [Size]) -> F64 {
+  total = order.count(is_loud)
+  var count = 0, furthest = 0
+  for place, song in order {
+    count += Int(is_loud(song))
+    furthest = max(furthest, (count * order.size - total * (place + 1)).abs())
+  }
+
+  F64(furthest) / F64(order.size)
+}
+
+fn check(playlist: Playlist, spread_evenly: Bool) {
+  Playlist { size, artists, pins: ranges } = playlist
+  songs = List<Traits>.filled_by(size, song => {
+    if is_loud(song) { ["a{song % artists}", "loud"] } else { ["a{song % artists}"] }
+  })
+
+  limits = List.filled_by(artists, artist => Limit { name: "a{artist}", at_most: 1, in_any: 10 })
+    + [Limit { name: "loud", at_most: 1, in_any: 2 }]
+
+  start = Clock.monotonic()
+  plan = arrange_within(songs, limits, ranges, [], Options { spread_evenly })
+  (taken, drift) = (Clock.monotonic() - start, loud_drift(plan.order))
+  Console.print("{size} songs by {artists} artists, with {ranges.size} pins:")
+  Console.print("  {plan.violations.size} violations, a drift of {drift}, in {taken.ms()} ms")
+
+  if ranges.any(pin => plan.order[pin.earliest] != pin.item) { panic("a pin isn't kept") }
+  if not plan.violations.is_empty() { panic("it didn't find an order that fits") }
+  if spread_evenly and drift > 3.0 { panic("loud drifts too far") }
+}
+
+fn main() {
+  check(Playlist { size: 40_000, artists: 25_000, pins: pins(10, 6, 1_001, 1_001) }, false)
+  check(Playlist { size: 40_000, artists: 25_000, pins: pins(10, 0, 20_000, 1_000) }, true)
+}
