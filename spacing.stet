@@ -313,6 +313,15 @@ fn search(
     if options.max_steps is some(wanted) { given == wanted } else { given <= most_default_steps }
   }
 
+  // By default, setting up leaves most of the steps for moves, and half even if it's done twice.
+  claim before repair.repair(sequence: start, limits: followed, max_steps: given) {
+    options.max_steps is not none or given >= min(4 * start.size * followed.size, Size.largest())
+  }
+
+  claim before repair.spread(paced: start, limits: followed, max_steps: given) {
+    options.max_steps is not none or given >= min(4 * start.size * followed.size, Size.largest())
+  }
+
   claim if not options.spread_evenly { repair.spread never called }
 
   if tail.size + items.size > max_places or limits.size > max_limits { too_large() }

@@ -1,6 +1,7 @@
 // Plans playlists that have thousands of artists, plenty of room and some pinned songs, with the
-// default steps.
+// default steps. With the argument "large", it plans ones that take half a minute and 4 GB each.
 
+import random
 import spacing { Limit, Options, Range, Traits, arrange_within }
 
 data Playlist { size: Size, artists: Size, pins: List<Range> }
@@ -46,7 +47,21 @@ fn check(playlist: Playlist, spread_evenly: Bool) {
   if spread_evenly and drift > 3.0 { panic("loud drifts too far") }
 }
 
+// The pins are far enough apart for their own limits, and may be anywhere.
+fn drawn(count: Size, edit rng: random.Rng) -> Playlist {
+  (size, gap) = (15_000 + rng.below(5_000), 11 + 2 * rng.below(5))
+  first = rng.below(size / 3 - count * gap / 2) + rng.below(2) * size / 3
+  Playlist { size, artists: 10_001 + 6 * rng.below(300), pins: pins(count, 0, first, gap) }
+}
+
 fn main() {
-  check(Playlist { size: 40_000, artists: 25_000, pins: pins(10, 6, 1_001, 1_001) }, false)
-  check(Playlist { size: 40_000, artists: 25_000, pins: pins(10, 0, 20_000, 1_000) }, true)
+  if Env.args().any(arg => arg == "large") {
+    check(Playlist { size: 40_000, artists: 25_000, pins: pins(10, 6, 1_001, 1_001) }, false)
+    check(Playlist { size: 40_000, artists: 25_000, pins: pins(10, 0, 20_000, 1_000) }, true)
+    return
+  }
+
+  var rng = random.new(0)
+  for count in [100, 300, 500] { check(drawn(count, edit rng), false) }
+  check(drawn(10, edit rng), true)
 }
