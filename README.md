@@ -94,7 +94,7 @@ It groups identical items, places the tightest traits first, and repairs crowded
 
 If your order keeps the ranges, and is less crowded than the first pass's, the repairs start from it. So a batch that fits as it's given, ranges included, gets a plan that fits, and planning it again never makes things worse. Crowding is the sum of the squares of what the batch puts each window over by, so a plan may list more windows than your order had, if they're less far over. If the tail alone has put a window over, only what the batch adds is squared.
 
-**Always look at `plan.violations`.** Traits that each fit alone may not fit together, and on a very tight batch the search may miss an order that exists. With ten traits that are each near their room, it misses more often than not from about 30 items up. Ranges leave fewer moves, so it misses sooner with them: if every item has a narrow range, a large or tight batch often keeps some crowding that another order would avoid. It stops when nothing is left to mend, or only pinned items crowd the line, or after `Options { max_steps }`, which by default is a few seconds' worth at most. Raise that, or try another `seed`, to search harder. The repairs begin by looking at every window, which takes about one step for each item and limit, and 8 more for each window that's crowded, so a smaller `max_steps` repairs nothing. A move among thousands of different ranges takes longer, and so uses more steps.
+**Always look at `plan.violations`.** Traits that each fit alone may not fit together, and on a very tight batch the search may miss an order that exists. With ten traits that are each near their room, it misses more often than not from about 30 items up. Ranges leave fewer moves, so it misses sooner with them: if every item has a narrow range, a large or tight batch often keeps some crowding that another order would avoid. It stops when nothing is left to mend, or only pinned items crowd the line, or after `Options { max_steps }`. Raise that, or try another `seed`, to search harder. The repairs begin by looking at every window, which takes about one step for each item and limit, and 8 more for each window that's crowded, so a smaller `max_steps` repairs nothing. The default is a million steps for each item, up to a billion, which is a few seconds' worth. But it's never less than four times the items times the limits that they come under, so a large playlist has steps left for its moves. A move among thousands of different ranges takes longer, and so uses more steps.
 
 **`max_steps` limits only the repairs and the smoothing.** The rest of a call takes time that grows with the items times the limits that they come under, and with the items times the traits of all the distinct items. Items with different allowed places count as distinct. Repairs, if any are needed, take about 4 bytes for each item and limit, and more for each crowded window. A limit costs next to nothing if its trait is neither in the batch nor in the part of the tail that its windows reach. The part of the tail that no window reaches is only read through, in about 0.2 s for a million items.
 

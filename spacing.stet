@@ -55,7 +55,8 @@ pub data Options {
   seed: Int = 0,
 
   // How long to keep repairing a batch that doesn't fit yet. A step is about the work of looking at
-  // one window. The default grows with the batch, up to a few seconds' worth.
+  // one window. The default grows with the batch, up to a few seconds' worth, and beyond that only
+  // if the items times the limits are in the hundreds of millions.
   max_steps: Size? = none,
 
   // Whether each trait should keep pace with the batch from start to end, and not just meet its
@@ -64,7 +65,12 @@ pub data Options {
 }
 
 const default_steps_per_item = 1_000_000
-const most_default_steps = 1_000_000_000
+const most_usual_steps = 1_000_000_000
+
+// Setting up a search takes about a step for each item and limit. Spreading sets up a second one,
+// and each needs steps for its moves. More than this would have smoothing set up a third, in
+// batches where it could make few moves.
+const default_set_ups = 4
 
 // `order` has the position in `items` of the item that goes first, then of the second, and so on.
 // `violations` has the windows that are still over their limits, by limit and then by place.
@@ -104,7 +110,7 @@ pub fn arrange(
   claim if fails TooCommon(_) { nothing_fits(items, limits, tail) }
   claim if fails TooCommon(_) { arrange_anyway never called }
   claim before search(_, _, _, _, _) { not any_too_common(items, limits, tail) }
-  claim before repair.Search.pick_move(_) { may_move_again(options) }
+  claim before repair.Search.pick_move(_) { may_move_again(items, limits, options) }
   claim never panics except [too_large]
   claim before too_large() { is_too_large(items, limits, tail) }
 
@@ -123,7 +129,7 @@ pub fn arrange_anyway(
   claim if succeeds { is_honest(result, items, limits, tail) }
   claim fails == not have_limits(tail + items, limits)
   claim if fails NoLimit(refusal) { lacks_limit(refusal.name, tail + items, limits) }
-  claim before repair.Search.pick_move(_) { may_move_again(options) }
+  claim before repair.Search.pick_move(_) { may_move_again(items, limits, options) }
   claim never panics except [too_large]
   claim before too_large() { is_too_large(items, limits, tail) }
 
@@ -172,7 +178,7 @@ pub fn arrange_within(
   claim if fails TooCommon(refusal) { room.are_shortages(refusal.shortages, items, limits, tail) }
   claim if fails TooCommon(_) { nothing_fits(items, limits, tail) }
   claim if fails { search never called }
-  claim before repair.Search.pick_move(_) { may_move_again(options) }
+  claim before repair.Search.pick_move(_) { may_move_again(items, limits, options) }
   claim never panics except [too_large]
   claim before too_large() { is_too_large(items, limits, tail) }
 
@@ -216,7 +222,7 @@ pub fn arrange_anyway_within(
   }
 
   claim if fails { search never called }
-  claim before repair.Search.pick_move(_) { may_move_again(options) }
+  claim before repair.Search.pick_move(_) { may_move_again(items, limits, options) }
   claim never panics except [too_large]
   claim before too_large() { is_too_large(items, limits, tail) }
 
@@ -306,11 +312,19 @@ fn search(
   claim groups.is_each_once(result, items.size)
   claim every place, item in result { places[item].first <= place <= places[item].last }
   claim before repair.repair(max_steps: given) {
-    if options.max_steps is some(wanted) { given == wanted } else { given <= most_default_steps }
+    if options.max_steps is some(wanted) {
+      given == wanted
+    } else {
+      given <= most_default_steps(items, limits)
+    }
   }
 
   claim before repair.spread(max_steps: given) {
-    if options.max_steps is some(wanted) { given == wanted } else { given <= most_default_steps }
+    if options.max_steps is some(wanted) {
+      given == wanted
+    } else {
+      given <= most_default_steps(items, limits)
+    }
   }
 
   // By default, setting up leaves most of the steps for moves, and half even if it's done twice.
@@ -332,7 +346,7 @@ fn search(
   binding = limits.filter(limit => limit.at_most < limit.in_any and in_batch.has(limit.name))
   grouped = groups.group(items, binding, places)
   first = greedy.first_sequence(grouped, binding, tail)
-  max_steps = options.max_steps else min(items.size * default_steps_per_item, most_default_steps)
+  max_steps = options.max_steps else default_steps(items.size, binding.size)
   repaired = repair.repair(first, grouped, binding, tail, options.seed, max_steps)
   if not options.spread_evenly {
     return groups.order_of(repaired.sequence, grouped, items.size)
@@ -343,6 +357,13 @@ fn search(
   sequence =
     repair.spread(paced, repaired, grouped, binding, tail, pace.rates, options.seed, max_steps)
   groups.order_of(sequence, grouped, items.size)
+}
+
+fn default_steps(size: Size, limit_count: Size) -> Size {
+  proved require size <= max_places, limit_count <= max_limits
+
+  usual = min(size * default_steps_per_item, most_usual_steps)
+  max(usual, Int(min(i128(size) * limit_count * default_set_ups, Size.largest())))
 }
 
 fn too_large() -> never {
@@ -406,8 +427,13 @@ pub spec fn any_too_common(items: [Traits], limits: [Limit], tail: [Traits]) -> 
 }
 
 // The moves that the search has tried so far haven't used up `max_steps`, at 20 or more each.
-pub spec fn may_move_again(options: Options) -> Bool {
-  20 * repair.Search.pick_move.calls.size < (options.max_steps else most_default_steps)
+pub spec fn may_move_again(items: [Traits], limits: [Limit], options: Options) -> Bool {
+  20 * repair.Search.pick_move.calls.size
+    < (options.max_steps else most_default_steps(items, limits))
+}
+
+pub spec fn most_default_steps(items: [Traits], limits: [Limit]) -> Int {
+  max(1_000_000_000, 4 * items.size * limits.size)
 }
 
 pub spec fn is_too_large(items: [Traits], limits: [Limit], tail: [Traits]) -> Bool {

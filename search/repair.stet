@@ -21,6 +21,12 @@ import ./tally { Move, MoveKind, Penalty, Starts, Tally, max_penalty, penalty_me
 
 const swap_share = 0.4
 
+// A move is far if it goes further than this.
+const near = 64
+
+// With more limits than this, a far reversal takes as many steps as thousands of swaps.
+const many_limits = 1_000
+
 // The search is stuck once it has gone this many moves, for each pair of an item and a place that
 // it could take, without a gain.
 const patience = 16
@@ -330,7 +336,10 @@ fn Search.move_from(edit self, start: Size) -> Move? {
 
   other = try @pick_partner(place)
   if @leeway is not none and not @may_trade(place, other) { return none }
-  kind: MoveKind = if @rng.chance(swap_share) { :swap } else { :reversal }
+
+  // Each pin may leave something to mend, and a few costly moves would use up the steps for that.
+  is_costly = @leeway is not none and @tallies.size > many_limits and (other - place).abs() > near
+  kind: MoveKind = if is_costly or @rng.chance(swap_share) { :swap } else { :reversal }
   Move { kind, first: min(place, other), last: max(place, other) }
 }
 

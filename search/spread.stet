@@ -13,9 +13,8 @@ const moves_per_round = 5_000
 const round_moves_per_item = 10
 const least_gain_per_item = 0.002
 
-// Weighing a move takes time for each place between its ends. So one that goes further than this is
-// always a swap, and is dropped unless it helps at a sample of those places.
-const near = 64
+// Weighing a move takes time for each place between its ends. So a far one is always a swap, and is
+// dropped unless it helps at a sample of those places.
 const sample_size = 4
 
 // Weighing one trait's gap at one place takes about as long as looking at this many windows.

@@ -46,6 +46,9 @@ pub fn Tally.new(limit: Limit, tail: [Traits], has_trait: [Bool]) -> Tally {
   // just as little room, and lets the penalty reach 0 so that the search can stop.
   extra = max(lead.count(item => item.has(limit.name)) - limit.at_most, 0)
   var running: List<u32> = [0], seen = 0
+
+  // A search holds every limit's counts, so spare room in them could take gigabytes.
+  running.reserve(lead.size + has_trait.size)
   for at, item in lead {
     invariant seen == lead[..at].count(other => other.has(limit.name)) and 0 <= seen <= at
     invariant running.size == at + 1 and running[at] == max(seen - extra, 0)
