@@ -144,6 +144,35 @@ test "a trait matters no more for having more limits" (flags: List<Flags>) {
   expect arrange(items, more, [], evenly) == arrange(items, limits, [], evenly)
 }
 
+// Each `songs_per_band` of the first `named` songs share `players` traits that no other song has.
+fn with_players(
+  take songs: List<Traits>,
+  named: Size,
+  songs_per_band: Size,
+  players: Size,
+) -> (List<Traits>, List<Limit>) {
+  var limits: List<Limit> = [limit("a", 1, 2)]
+  for song in 0..named {
+    names = List<Text>.filled_by(players, player => "player {song / songs_per_band}.{player}")
+    songs[song].extend(names)
+    if song % songs_per_band == 0 { limits.append(names.map(name => limit(name, 1, 3))) }
+  }
+
+  (songs, limits)
+}
+
+test "naming the players doesn't cost the loud songs their evenness" {
+  (songs, limits) = with_players(ten_loud_of_sixty(), 10, 1, 8)
+  plan = arrange(songs, limits, [], evenly)
+  expect plan.violations == [] and worst_drift(plan, songs, limits) < 1.0
+}
+
+test "nor does naming thousands of them" {
+  (songs, limits) = with_players(batch("a ".repeat(100) + "- ".repeat(500)), 100, 1, 20)
+  plan = arrange(songs, limits, [], evenly)
+  expect plan.violations == [] and drift(plan.order, songs, "a") <= 2.0
+}
+
 type Steps = Int where 0 <= it <= 20_000
 
 test "every plan that's spread keeps its ranges, and is honest and repeatable" (
