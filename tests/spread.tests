@@ -173,6 +173,23 @@ test "nor does naming thousands of them" {
   expect plan.violations == [] and drift(plan.order, songs, "a") <= 2.0
 }
 
+type Few = Int where 1 <= it <= 6
+type Players = Int where 0 <= it <= 20
+
+test "every trait keeps pace, however many rare ones some songs have" (
+  songs_per_band: Few,
+  players: Players,
+  plain_per_loud: Few,
+  are_loud_named: Bool,
+  seed: Int,
+) {
+  (loud, plain) = (batch("a ".repeat(24)), batch("- ".repeat(24 * (1 + plain_per_loud))))
+  unnamed = if are_loud_named { loud + plain } else { plain + loud }
+  (songs, limits) = with_players(unnamed, 24, songs_per_band, players)
+  plan = arrange(songs, limits, [], Options { ..evenly, seed, max_steps: 2_000_000 })
+  expect plan.violations == [] and worst_drift(plan, songs, limits) <= 1.5
+}
+
 type Steps = Int where 0 <= it <= 20_000
 
 test "every plan that's spread keeps its ranges, and is honest and repeatable" (
