@@ -83,7 +83,7 @@ Console.print(spread.order.map(at => if at < 3 { "#" } else { "." }).join(""))  
 
 A trait's share of the first m places is m, times the number of the batch's items that have it, divided by the batch's size. Its **drift** is the furthest that its real count there gets from that share, for any m. The tail counts toward neither.
 - The switch keeps every trait's drift small, but not always the least possible. On a line of cars it's about 1, and 2 to 4 if the line is very tight or has millions of cars.
-- All traits matter alike, however many limits each has. One that its limits leave free isn't spread.
+- A trait matters no more for having more limits. Rare traits, which at most a tenth of the items have, together count as one on an item that has several. A trait that only one item has, or that its limits leave free, isn't spread.
 - **Ranges and limits outrank it.** The plan is never more crowded than with the switch off, and a call is refused just as it would be. So ranges or limits can force a large drift.
 - **A large batch that's very tight, or keeps some crowding, may stay uneven,** even if another order would avoid that. A plan doesn't report its drift.
 

@@ -37,7 +37,7 @@ pub fn first_sequence(
   proved require tail.size + size <= max_places, limits.size <= max_limits
   proved require can_be_placed(groups, size)
   proved require if pace is some(kept) {
-    kept.rates.size == limits.size and kept.head_starts.size == groups.size
+    kept.shares.size == limits.size and kept.head_starts.size == groups.size
   }
 
   claim is_sequence_of(result, groups) and is_in_place(result, groups)

@@ -15,7 +15,7 @@ import ./groups {
   is_sequence_of, keeps_ranges,
 }
 import ./leeway { Leeway }
-import ./pace { Rate, unevenness }
+import ./pace { Share, unevenness }
 import ./sizes { max_limits, max_places }
 import ./tally { Move, MoveKind, Penalty, Starts, Tally, max_penalty, penalty_means_crowding }
 

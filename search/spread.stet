@@ -28,14 +28,14 @@ pub fn spread(
   groups: [Group],
   limits: [Limit],
   tail: [Traits],
-  rates: [Rate?],
+  shares: [Share?],
   seed: Int,
   max_steps: Size,
 ) -> List<Size> {
   proved require can_search(paced, groups, limits, tail), is_in_place(paced, groups)
   proved require can_search(repaired.sequence, groups, limits, tail)
   proved require is_in_place(repaired.sequence, groups)
-  proved require rates.size == limits.size
+  proved require shares.size == limits.size
   claim is_sequence_of(result, groups) and is_in_place(result, groups)
   claim before Search.try_smoothing(search, _) { search.steps < max_steps / 4 }
   claim before Search.pick_move(_) {
@@ -59,7 +59,7 @@ pub fn spread(
 
   // Narrow ranges can leave the usual sequence the more even one.
   is_less_even = has_ranges(groups, start.size)
-    and unevenness(start, groups, rates) > unevenness(repaired.sequence, groups, rates)
+    and unevenness(start, groups, shares) > unevenness(repaired.sequence, groups, shares)
   if penalty > most_penalty or (penalty == most_penalty and is_less_even) {
     start = repaired.sequence
   }
@@ -67,13 +67,13 @@ pub fn spread(
   smoothing_steps = max_steps / smoothing_divisor
   if set_up_steps >= smoothing_steps { return start }
   var search = Search.new(start, groups, limits, tail, seed)
-  search.smooth(rates, smoothing_steps)
+  search.smooth(shares, smoothing_steps)
   search.sequence
 }
 
 // Tries moves until a round gains next to nothing, or it has used `max_steps`.
-fn Search.smooth(edit self, rates: [Rate?], max_steps: Size) {
-  proved require rates.size == @tallies.size
+fn Search.smooth(edit self, shares: [Share?], max_steps: Size) {
+  proved require shares.size == @tallies.size
   claim before Search.try_smoothing(search, _) { search.steps < max_steps }
 
   size = @sequence.size
@@ -83,7 +83,7 @@ fn Search.smooth(edit self, rates: [Rate?], max_steps: Size) {
     var gain = 0.0
     for _ in 0..moves_per_round + round_moves_per_item * size {
       if @steps >= max_steps { return }
-      gain += @try_smoothing(rates)
+      gain += @try_smoothing(shares)
     }
 
     if gain < least_gain_per_item * F64(size) { return }
@@ -91,9 +91,9 @@ fn Search.smooth(edit self, rates: [Rate?], max_steps: Size) {
 }
 
 // Returns what it took off the traits' unevenness.
-fn Search.try_smoothing(edit self, rates: [Rate?]) -> F64 {
+fn Search.try_smoothing(edit self, shares: [Share?]) -> F64 {
   require @steps < Size.largest()
-  proved require rates.size == @tallies.size
+  proved require shares.size == @tallies.size
   claim @steps >= old @steps + steps_per_pick
 
   @steps += steps_per_pick
@@ -101,18 +101,18 @@ fn Search.try_smoothing(edit self, rates: [Rate?]) -> F64 {
   is_far = move.last - move.first > near
   if is_far { move.kind = :swap }
   @find_touched(move)
-  if is_far and @sampled_evening(move, rates) <= 0.0 { return 0.0 }
+  if is_far and @sampled_evening(move, shares) <= 0.0 { return 0.0 }
   if not @is_no_worse(move) { return 0.0 }
 
-  gain = @evening(move, rates)
+  gain = @evening(move, shares)
   if gain < 0.0 or not @is_allowed(move) { return 0.0 }
   @apply(move)
   gain
 }
 
-fn Search.evening(edit self, move: Move, rates: [Rate?]) -> F64 {
+fn Search.evening(edit self, move: Move, shares: [Share?]) -> F64 {
   require move.last < @sequence.size
-  proved require rates.size == @tallies.size
+  proved require shares.size == @tallies.size
   claim @steps >= old @steps
 
   distance = move.last - move.first
@@ -123,17 +123,17 @@ fn Search.evening(edit self, move: Move, rates: [Rate?]) -> F64 {
 
   var gain = 0.0
   for limit in @touched {
-    rate = rates[limit] else continue
+    share = shares[limit] else continue
     spend(edit @steps, steps)
-    gain += @tallies[limit].evening(move, rate)
+    gain += share.weight * @tallies[limit].evening(move, share.rate)
   }
 
   gain
 }
 
-fn Search.sampled_evening(edit self, move: Move, rates: [Rate?]) -> F64 {
+fn Search.sampled_evening(edit self, move: Move, shares: [Share?]) -> F64 {
   require move.last < @sequence.size
-  proved require rates.size == @tallies.size
+  proved require shares.size == @tallies.size
   claim @steps >= old @steps
 
   var gain = 0.0
@@ -141,7 +141,8 @@ fn Search.sampled_evening(edit self, move: Move, rates: [Rate?]) -> F64 {
     place = move.first + @rng.below(move.last - move.first)
     spend(edit @steps, steps_per_gap * (1 + @touched.size))
     for limit in @touched {
-      if rates[limit] is some(rate) { gain += @tallies[limit].evening_at(place, move, rate) }
+      share = shares[limit] else continue
+      gain += share.weight * @tallies[limit].evening_at(place, move, share.rate)
     }
   }
 
