@@ -1,0 +1,56 @@
+// Where the ranges leave room for an even order, spreading finds one, however the items are listed.
+
+import spacing { Limit, Options, Range, Traits, arrange_within }
+import ./helpers { car_limits, drift, keeps }
+
+// Item p has each of these traits if p is a multiple of its number.
+const loud_songs: List<(Text, Int)> = [("a", 3)]
+const slack_cars: List<(Text, Int)> = [("a", 5), ("b", 4), ("c", 9), ("d", 6), ("e", 11)]
+
+fn even_line(size: Size, periods: [(Text, Int)]) -> List<Traits> {
+  List.filled_by(size, p => periods.filter(period => p % period.1 == 0).map(period => period.0))
+}
+
+fn positions(size: Size) -> List<Size> { List.filled_by(size, p => p) }
+
+// Lists the line's items in the order `listed`. Each keeps the range that `range_of` gives it.
+fn expect_even(
+  line: [Traits],
+  listed: [Size],
+  limits: [Limit],
+  most_drift: F64,
+  range_of: fn(Size) -> Range?,
+) {
+  items = listed.map(p => line[p])
+  var ranges = List<Range>()
+  for item, p in listed {
+    if range_of(p) is some(range) { ranges.push(Range { ..range, item }) }
+  }
+
+  plan = arrange_within(items, limits, ranges, [], Options { spread_evenly: true })
+  expect plan.violations == [] and keeps(plan.order, ranges)
+  for rule in limits { expect drift(plan.order, items, rule.name) <= most_drift }
+}
+
+test "plain songs that must stay in the first half leave the loud ones even" {
+  songs = even_line(10_000, loud_songs)
+  listed = each(positions(10_000), positions(10_000).sorted_by(p => -songs[p].size))
+  expect_even(songs, listed, car_limits, 2.0, p => {
+    if songs[p].is_empty() and p < 5_000 { Range { item: p, latest: 4_999 } } else { none }
+  })
+}
+
+test "so do plain songs that must stay in the second half" {
+  songs = even_line(1_000, loud_songs)
+  expect_even(songs, positions(1_000), car_limits, 2.0, p => {
+    if songs[p].is_empty() and p >= 500 { Range { item: p, earliest: 500 } } else { none }
+  })
+}
+
+test "cars that are due by midday leave every option even" {
+  cars = even_line(10_000, slack_cars)
+  listed = each(positions(10_000), positions(10_000).sorted_by(p => -cars[p].size))
+  expect_even(cars, listed, car_limits, 3.0, p => {
+    if cars[p].has("a") and p < 5_000 { Range { item: p, latest: 4_999 } } else { none }
+  })
+}
