@@ -1,7 +1,8 @@
 // Where the ranges leave room for an even order, spreading finds one, however the items are listed.
 
+import random
 import spacing { Limit, Options, Range, Traits, arrange_within }
-import ./helpers { car_limits, drift, keeps }
+import ./helpers { car_limits, drift, keeps, limit }
 
 // Item p has each of these traits if p is a multiple of its number.
 const loud_songs: List<(Text, Int)> = [("a", 3)]
@@ -52,5 +53,68 @@ test "cars that are due by midday leave every option even" {
   listed = each(positions(10_000), positions(10_000).sorted_by(p => -cars[p].size))
   expect_even(cars, listed, car_limits, 3.0, p => {
     if cars[p].has("a") and p < 5_000 { Range { item: p, latest: 4_999 } } else { none }
+  })
+}
+
+type Style = songs | songs_by_artists | cars | cars_that_change_at_midday
+type Chosen = plain | with_a | without_a | with_several | about_half
+type Ends = latest | earliest | both
+type Shifts = Int where 2 <= it <= 8
+
+const artists = 40
+
+fn styled_line(size: Size, style: Style) -> List<Traits> {
+  match style {
+    :songs => even_line(size, loud_songs)
+    :songs_by_artists => {
+      var songs = even_line(size, loud_songs)
+      for p in 0..size { songs[p].push("artist {p % artists}") }
+      songs
+    }
+    :cars => even_line(size, slack_cars)
+
+    // Each option is even, but a and b are on the same cars only in the morning.
+    :cars_that_change_at_midday => {
+      var cars = even_line(size, [("a", 4), ("d", 6)])
+      for p in 0..size {
+        if p % 4 == (if p < size / 2 { 0 } else { 2 }) { cars[p].push("b") }
+      }
+
+      cars
+    }
+  }
+}
+
+test "an even line is found again, whichever of its items are kept to their shifts" (
+  style: Style,
+  chosen: Chosen,
+  ends: Ends,
+  shifts: Shifts,
+  seed: Int,
+) {
+  set_time_limit(120s)
+  line = styled_line(600, style)
+  limits = car_limits[..] + List.filled_by(artists, at => limit("artist {at}", 1, 5))
+  var rng = random.new(seed), listed = positions(line.size)
+  rng.shuffle(edit listed)
+
+  shift = line.size.ceil_div(shifts)
+  expect_even(line, listed, limits, 3.0, p => {
+    options = line[p].filter(name => name.size == 1)
+    is_kept = match chosen {
+      :plain => options.is_empty()
+      :with_a => options.has("a")
+      :without_a => not options.has("a")
+      :with_several => options.size >= 2
+      :about_half => rng.chance(0.5)
+    }
+
+    if not is_kept { return none }
+    (earliest, latest) = (p / shift * shift, p / shift * shift + shift - 1)
+    match ends {
+      :latest => Range { item: p, latest }
+      :earliest => Range { item: p, earliest }
+      :both => Range { item: p, earliest, latest }
+    }
   })
 }
