@@ -37,7 +37,7 @@ pub fn first_sequence(
   proved require tail.size + size <= max_places, limits.size <= max_limits
   proved require can_be_placed(groups, size)
   proved require if pace is some(kept) {
-    kept.shares.size == limits.size and kept.head_starts.size == groups.size
+    kept.shares.size == limits.size and kept.kinds.size == groups.size
   }
 
   claim is_sequence_of(result, groups) and is_in_place(result, groups)
@@ -70,6 +70,7 @@ pub fn first_sequence(
   prove unplaced.sum() == size and every count in unplaced { count >= 0 }
   batch_size = unplaced.sum()
   is_ranged = has_ranges(groups, batch_size)
+  var kinds_left = if pace is some(kept) { copy kept.kind_sizes } else { List<F64>() }
   proof starts_on_time(unplaced, groups, size)
   for place in 0..batch_size {
     invariant progress.size == limits.size, scores.size == limits.size, unplaced.size == groups.size
@@ -82,6 +83,7 @@ pub fn first_sequence(
     invariant is_rising(open), open.all(group => group < groups.size)
     invariant every at, count in unplaced { count >= 0 and open.has(at) == (count > 0) }
     invariant every one in progress { one.is_within(tail.size + place) }
+    invariant if pace is some(kept) { kinds_left.size == kept.kind_sizes.size }
     invariant is_in_place(sequence, groups), is_on_time(unplaced, groups, place)
 
     for limit in 0..limits.size {
@@ -90,15 +92,20 @@ pub fn first_sequence(
       invariant every at in 0..limit { 0 <= scores[at].crowding <= max_places }
 
       scores[limit] = progress[limit].score_at(place)
-      if pace is some(kept) {
-        scores[limit].pull = kept.trait_pull(limit, progress[limit].left, place)
-      }
     }
 
     prove any count in unplaced { count > 0 }
     group = if pace is some(kept) {
+      leg = kept.course.leg_at(place)
+      for limit in 0..limits.size {
+        invariant scores.size == limits.size
+        invariant every score in scores { 0 <= score.crowding <= max_places }
+
+        scores[limit].pull = kept.trait_pull(limit, progress[limit].left, place, leg)
+      }
+
       choices = candidates(place, open, unplaced, groups)
-      extras = choices.map(at => kept.group_pull(at, groups[at].members.size, unplaced[at], place))
+      extras = choices.map(at => kept.group_pull(at, groups[at].places, kinds_left, place, leg))
       best_of(choices, groups, scores, _ => 1.0, extras)
     } else if is_ranged {
       // Going by tightness alone would use up the demanding items that could wait, and leave those
@@ -122,6 +129,7 @@ pub fn first_sequence(
       progress[limit].add(place)
     }
 
+    if pace is some(kept) { kinds_left[kept.kinds[group]] -= 1.0 }
     unplaced[group] -= 1
     if unplaced[group] == 0 { close(edit open, group) }
   }

@@ -2,18 +2,28 @@
 
 must not panic
 
+import ../allowed { Stretch }
 import ../limits { Limit }
+import ./course { Course, Leg, Track, are_tracks }
 import ./groups { Group, are_limits }
 
 // The part of the batch's items that have a trait. Its share of the first m places is m times that.
 pub type Rate = F64
 
 // The traits alone would keep pace on the items that are easy to place, and leave the others to
-// crowd the end. So each group is held loosely to a pace of its own, and an item's traits may each
-// run a little ahead, the more so the more it has. These were tuned on tight lines of cars.
-const group_weight = 0.3
+// crowd the end. So each kind of item is held loosely to a pace of its own, and an item's traits
+// may each run a little ahead, the more so the more it has. These were tuned on tight lines of
+// cars.
+const kind_weight = 0.3
 const lead_per_trait = 0.15
 const most_lead = 2.0
+
+// A kind that ran past its count for the course's next mark would take places from items that are
+// due by then. Each item too many costs it this much pull.
+const overrun_weight = 2.0
+
+// The course is too coarse for narrow ranges, so an item gains up to this much as it comes due.
+const most_urgency = 2.0
 
 // A rare trait's items have ideal places that are far apart. Each of an item's rare traits pulls it
 // toward one, and many together would bunch the items there. So they share one trait's weight.
@@ -22,20 +32,81 @@ const most_rare_rate = 0.1
 // A trait's rate, and how much the square of its gap from that counts.
 pub data Share { rate: Rate, weight: F64 }
 
-// `shares` has an entry for each limit, and `head_starts` for each group.
-pub data Pace { batch_size: Size, shares: List<Share?>, head_starts: List<F64> }
+// Groups are of one kind if they have the same traits to spread. They then pull alike, and so the
+// one that's due first goes first.
+//
+// `shares` has an entry for each limit, and `head_starts` and `kinds` for each group. The course
+// has a track for each limit, then for each kind, and last for all the items.
+pub type Pace {
+  batch_size: Size,
+  pub readonly shares: List<Share?>,
+  head_starts: List<F64>,
+  pub readonly kinds: List<Size>,
+  pub readonly kind_sizes: List<F64>,
+  pub readonly course: Course,
+}
+  claim @head_starts.size == @kinds.size and @kinds.all(kind => kind < @kind_sizes.size)
+  claim @course.track_count == @shares.size + @kind_sizes.size + 1
 
 pub fn Pace.new(groups: [Group], limits: [Limit], batch_size: Size) -> Pace {
-  proved require every group in groups { are_limits(group.limits, limits.size) }
-  claim result.shares.size == limits.size and result.head_starts.size == groups.size
+  proved require every group in groups {
+    are_limits(group.limits, limits.size) and group.places.last < batch_size
+  }
+
+  claim result.shares.size == limits.size and result.kinds.size == groups.size
 
   shares = shares_of(groups, limits, batch_size)
-  head_starts = groups.map(group => {
-    traits = group.limits.sum(limit => shares[limit]?.weight else 0.0)
-    traits * min(traits * lead_per_trait, most_lead)
-  })
+  traits_of = traits_to_spread(groups, shares)
+  head_starts = traits_of.map(traits => head_start(traits, shares))
+  (kinds, kind_sizes) = kinds_of(groups, traits_of)
 
-  Pace { batch_size, shares, head_starts }
+  var tracks = shares.map(share => Track { rate: share?.rate else 0.0, weight: share?.weight })
+  tracks.append(kind_sizes.map(size => Track { rate: size / F64(batch_size), weight: none }))
+  tracks.push(Track { rate: 1.0, weight: 1.0 })
+
+  var tracks_of = List<List<Size>>()
+  for at, traits in traits_of {
+    invariant tracks_of.size == at and are_tracks(tracks_of, tracks.size)
+
+    tracks_of.push(traits + [shares.size + kinds[at], tracks.size - 1])
+  }
+
+  course = Course.new(groups, tracks_of, tracks, batch_size)
+  Pace { batch_size, shares, head_starts, kinds, kind_sizes, course }
+}
+
+// For each group, its limits that have a share.
+fn traits_to_spread(groups: [Group], shares: [Share?]) -> List<List<Size>> {
+  proved require every group in groups { are_limits(group.limits, shares.size) }
+  claim result.size == groups.size and are_tracks(result, shares.size)
+
+  groups.map(group => group.limits.filter(limit => shares[limit] is not none))
+}
+
+fn head_start(traits: [Size], shares: [Share?]) -> F64 {
+  proved require every limit in traits { limit < shares.size }
+
+  count = traits.sum(limit => shares[limit]?.weight else 0.0)
+  count * min(count * lead_per_trait, most_lead)
+}
+
+// Returns each group's kind, and how many items each kind has.
+fn kinds_of(groups: [Group], traits_of: [List<Size>]) -> (List<Size>, List<F64>) {
+  proved require traits_of.size == groups.size
+  claim result.0.size == groups.size and result.0.all(kind => kind < result.1.size)
+
+  var kind_by_traits = Map<List<Size>, Size>(), kinds = List<Size>(), sizes = List<F64>()
+  for at, group in groups {
+    invariant kinds.size == at and kinds.all(kind => kind < sizes.size)
+    invariant every _, kind in kind_by_traits { kind < sizes.size }
+
+    kind = kind_by_traits.get_or_insert(traits_of[at], sizes.size)
+    if kind == sizes.size { sizes.push(0.0) }
+    sizes[kind] += F64(group.members.size)
+    kinds.push(kind)
+  }
+
+  (kinds, sizes)
 }
 
 // Only the first of a trait's limits has its share, so that it matters no more for having several.
@@ -70,25 +141,41 @@ fn shares_of(groups: [Group], limits: [Limit], batch_size: Size) -> List<Share?>
   })
 }
 
-// How much nearer its share a limit's trait would be for taking this place, as half the fall in the
-// square of the gap. `left` of its items are yet to be placed.
-pub fn Pace.trait_pull(self, limit: Size, left: Int, place: Size) -> F64 {
+// How much nearer its course a limit's trait would be for taking this place, as half the fall in
+// the square of the gap. `left` of its items are yet to be placed.
+pub fn Pace.trait_pull(self, limit: Size, left: Int, place: Size, leg: Leg) -> F64 {
   require limit < @shares.size
+  proved require leg.has_tracks(@course.track_count)
 
   share = @shares[limit] else return 0.0
-  share.weight * (@lag(share.rate, left, place) - 0.5)
+  share.weight * (@lag(share.rate, F64(left), place + 1) + leg.gap(limit) - 0.5)
 }
 
-// What a group of `size` items adds to the pull of its traits.
-pub fn Pace.group_pull(self, group: Size, size: Size, left: Int, place: Size) -> F64 {
-  require group < @head_starts.size
+// What a group adds to the pull of its traits. `kinds_left` counts each kind's unplaced items.
+pub fn Pace.group_pull(
+  self,
+  group: Size,
+  places: Stretch,
+  kinds_left: [F64],
+  place: Size,
+  leg: Leg,
+) -> F64 {
+  require group < @kinds.size
+  proved require kinds_left.size == @kind_sizes.size, leg.has_tracks(@course.track_count)
 
-  @head_starts[group] + group_weight * @lag(F64(size) / F64(@batch_size), left, place)
+  kind = @kinds[group]
+  (rate, left, track) =
+    (@kind_sizes[kind] / F64(@batch_size), kinds_left[kind], @shares.size + kind)
+  lag = @lag(rate, left, place + 1) + leg.gap(track)
+  overrun = max(1.0 - @lag(rate, left, leg.end) - leg.gaps_at_end[track], 0.0)
+  is_due_early = places.last < @batch_size - 1
+  urgency = if is_due_early { most_urgency / (1.0 + F64(places.last - place) / 2.0) } else { 0.0 }
+  @head_starts[group] + kind_weight * lag - overrun_weight * overrun + urgency
 }
 
-// How far a count would be behind its share without this place.
-fn Pace.lag(self, rate: Rate, left: Int, place: Size) -> F64 {
-  F64(left) - rate * F64(@batch_size - place - 1)
+// How far a count would be behind its share of the places before `end`, if it took no more of them.
+fn Pace.lag(self, rate: Rate, left: F64, end: Int) -> F64 {
+  left - rate * (F64(@batch_size) - F64(end))
 }
 
 // The sum, over traits and places, of the weighted square of the gap between a trait's count and

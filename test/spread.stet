@@ -71,7 +71,8 @@ fn main() {
 
   // Every third car has A, and the plain ones of the first half are due by its end.
   thirds = List<Traits>.filled_by(100_000, car => if car % 3 == 0 { ["A"] } else { [] })
-  due = List.filled_by(50_000, item => Range { item, latest: 49_999 })
+  due = List
+    .filled_by(50_000, item => Range { item, latest: 49_999 })
     .filter(range => range.item % 3 != 0)
   check("100,000 cars, a third of them due by midday", thirds, due, 2.0, 30s)
 }
