@@ -57,11 +57,21 @@ pub fn spread(
     (start, penalty) = (repairs.sequence, repairs.penalty)
   }
 
-  // Narrow ranges can leave the usual sequence the more even one.
-  is_less_even = has_ranges(groups, start.size)
-    and unevenness(start, groups, shares) > unevenness(repaired.sequence, groups, shares)
+  // With narrow ranges, the usual sequence can be the more even one.
+  is_ranged = has_ranges(groups, start.size)
+  is_less_even =
+    is_ranged and unevenness(start, groups, shares) > unevenness(repaired.sequence, groups, shares)
   if penalty > most_penalty or (penalty == most_penalty and is_less_even) {
-    start = repaired.sequence
+    (start, penalty) = (repaired.sequence, most_penalty)
+  }
+
+  // So can the given one, if there are more different ranges than the course has marks.
+  if is_ranged {
+    as_given = given_sequence(groups)
+    is_better = keeps_ranges(as_given, groups)
+      and unevenness(as_given, groups, shares) < unevenness(start, groups, shares)
+      and penalty_of(as_given, groups, limits, tail) <= penalty
+    if is_better { start = as_given }
   }
 
   smoothing_steps = max_steps / smoothing_divisor

@@ -63,6 +63,10 @@ type Shifts = Int where 2 <= it <= 8
 
 const artists = 40
 
+fn line_limits() -> List<Limit> {
+  car_limits[..] + List.filled_by(artists, at => limit("artist {at}", 1, 5))
+}
+
 fn styled_line(size: Size, style: Style) -> List<Traits> {
   match style {
     :songs => even_line(size, loud_songs)
@@ -94,12 +98,11 @@ test "an even line is found again, whichever of its items are kept to their shif
 ) {
   set_time_limit(120s)
   line = styled_line(600, style)
-  limits = car_limits[..] + List.filled_by(artists, at => limit("artist {at}", 1, 5))
   var rng = random.new(seed), listed = positions(line.size)
   rng.shuffle(edit listed)
 
   shift = line.size.ceil_div(shifts)
-  expect_even(line, listed, limits, 3.0, p => {
+  expect_even(line, listed, line_limits(), 3.0, p => {
     options = line[p].filter(name => name.size == 1)
     is_kept = match chosen {
       :plain => options.is_empty()
@@ -116,5 +119,38 @@ test "an even line is found again, whichever of its items are kept to their shif
       :earliest => Range { item: p, earliest }
       :both => Range { item: p, earliest, latest }
     }
+  })
+}
+
+type Reach = Int where 1 <= it <= 200
+
+test "a plan is no less even than a given order that fits and keeps its ranges, even with no steps" (
+  style: Style,
+  reach: Reach,
+  seed: Int,
+) {
+  var rng = random.new(seed)
+  line = styled_line(300, style)
+  ranges = positions(line.size)
+    .filter(_ => rng.chance(0.7))
+    .map(item => Range { item, earliest: item - rng.below(reach), latest: item + rng.below(reach) })
+
+  limits = line_limits()
+  plan = arrange_within(line, limits, ranges, [], Options { spread_evenly: true, max_steps: 0 })
+  expect plan.violations == [] and keeps(plan.order, ranges)
+  expect unevenness(plan.order, line, limits) <= unevenness(positions(300), line, limits) + 1e-6
+}
+
+// The sum, over traits and places, of the square of the gap between a count and its share.
+fn unevenness(order: [Size], items: [Traits], limits: [Limit]) -> F64 {
+  limits.sum(rule => {
+    rate = F64(items.count(item => item.has(rule.name))) / F64(items.size)
+    var gap = 0.0, total = 0.0
+    for item in order {
+      gap += F64(Int(items[item].has(rule.name))) - rate
+      total += gap * gap
+    }
+
+    total
   })
 }
