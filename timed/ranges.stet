@@ -1,13 +1,20 @@
 // Plans and refuses days of 10,000 cars with five options, each car with its own range. Each call
-// has to take under ten seconds.
+// has to take under ten seconds, and not much longer than it usually does.
 
 import random
 import spacing {
   Limit, Options, Overbooked, Plan, Range, Traits, arrange_anyway_within, arrange_within,
 }
+import ./stopwatch { cpu_time_of }
 
 const size = 10_000
 const time_allowed = 10s
+
+// Machines differ in speed, so a day is also measured in yardsticks. It fails if it takes this many
+// times its usual number of them on each of its tries. After a change that's meant to alter a day's
+// time, copy the number that's printed into `main`.
+const most_slowdown = 1.7
+const tries = 4
 
 const limits = [
   Limit { name: "A", at_most: 1, in_any: 2 },
@@ -40,10 +47,42 @@ fn manner(options: Options) -> Str {
   if options.spread_evenly { ", spread evenly" } else { "" }
 }
 
-fn finish(title: Str, start: MonotonicTime) {
-  taken = Clock.monotonic() - start
-  Console.print("{title}: {taken.ms()} ms")
-  if taken > time_allowed { panic("it took too long") }
+// The time for a fixed job that's like a search, but uses nothing in the package. It swaps two cars
+// wherever that leaves them fewer neighbors with the same options.
+fn yardstick() -> Duration {
+  var rng = random.new(1), line = List.filled_by(size, _ => List.filled_by(5, _ => rng.chance(0.5)))
+  cpu_time_of(() => {
+    for _ in 0..1_000_000 {
+      (one, other) = (1 + rng.below(size - 2), 1 + rng.below(size - 2))
+      before = alike(line, one) + alike(line, other)
+      line.swap(one, other)
+      if alike(line, one) + alike(line, other) > before { line.swap(one, other) }
+    }
+  })
+}
+
+fn alike(line: [List<Bool>], place: Size) -> Int {
+  var count = 0
+  for option, has in line[place] {
+    if has {
+      count += Int(line[place - 1][option]) + Int(line[place + 1][option])
+    }
+  }
+
+  count
+}
+
+fn timed<E>(title: Str, usual_yardsticks: F64, call: fn() fails E) {
+  for _ in 0..tries {
+    before = yardstick()
+    taken = cpu_time_of(call)
+    yardsticks = taken.float_seconds() / min(before, yardstick()).float_seconds()
+    Console.print("{title}: {taken.ms()} ms, or {yardsticks.to_fixed(2)} yardsticks")
+    if taken > time_allowed { panic("it took too long") }
+    if yardsticks <= most_slowdown * usual_yardsticks { return }
+  }
+
+  panic("it took much longer than it usually does")
 }
 
 // `ranges` has one range for each item, in their order.
@@ -55,16 +94,16 @@ fn check_kept(plan: Plan, ranges: [Range]) {
   }
 }
 
-fn check_day(options: Options) {
-  start = Clock.monotonic()
-  plan = arrange_within(cars(), limits, promises(), [], options)
-  finish("a day that fits{manner(options)}", start)
-  check_kept(plan, promises())
-  if not plan.violations.is_empty() { panic("it didn't find an order that fits") }
+fn check_day(options: Options, yardsticks: F64) {
+  timed("a day that fits{manner(options)}", yardsticks, () => {
+    plan = arrange_within(cars(), limits, promises(), [], options)
+    check_kept(plan, promises())
+    if not plan.violations.is_empty() { panic("it didn't find an order that fits") }
+  })
 }
 
 // The search uses all of its default steps.
-fn check_hopeless(reach: Size, options: Options) {
+fn check_hopeless(reach: Size, options: Options, yardsticks: F64) {
   var rng = random.new(1)
   items = List.filled_by(size, _ => limits.filter(_ => rng.chance(0.5)).map(limit => limit.name))
   ranges = List.filled_by(size, item => {
@@ -75,52 +114,52 @@ fn check_hopeless(reach: Size, options: Options) {
     }
   })
 
-  start = Clock.monotonic()
-  plan = arrange_anyway_within(items, limits, ranges, [], options)
-  finish("a day that can't fit, with ranges that reach {reach} places{manner(options)}", start)
-  check_kept(plan, ranges)
-  if plan.violations.is_empty() { panic("the day was meant to be hopeless") }
+  title = "a day that can't fit, with ranges that reach {reach} places{manner(options)}"
+  timed(title, yardsticks, () => {
+    plan = arrange_anyway_within(items, limits, ranges, [], options)
+    check_kept(plan, ranges)
+    if plan.violations.is_empty() { panic("the day was meant to be hopeless") }
+  })
 }
 
 // No car may have place 100, so only the whole rest of the day is overbooked.
-fn check_refusal() {
+fn check_refusal(yardsticks: F64) {
   ranges = promises() + List.filled_by(size - 100, item => Range { item, earliest: 101 })
   rest = List<Size>.filled_by(size - 100, item => item)
-  start = Clock.monotonic()
-  _ = arrange_within(cars(), limits, ranges) catch Overbooked(refusal) {
-    finish("a day that's overbooked", start)
-    if refusal != (Overbooked { first: 101, last: size - 1, items: rest }) {
-      panic("it named the wrong stretch")
+  timed("a day that's overbooked", yardsticks, () => {
+    _ = arrange_within(cars(), limits, ranges) catch Overbooked(refusal) {
+      if refusal != (Overbooked { first: 101, last: size - 1, items: rest }) {
+        panic("it named the wrong stretch")
+      }
+
+      return
     }
 
-    return
-  }
-
-  panic("the day was meant to be overbooked")
+    panic("the day was meant to be overbooked")
+  })
 }
 
 // Only two cars can move, so the search gets stuck and starts over every few moves.
-fn check_nearly_pinned() {
+fn check_nearly_pinned(yardsticks: F64) {
   var items = List<Traits>.filled(size, ["A"])
   items[0] = ["A", "B"]
   ranges = List.filled_by(size, item => {
     if item < 2 { Range { item, latest: 1 } } else { Range { item, earliest: item, latest: item } }
   })
 
-  start = Clock.monotonic()
-  plan = arrange_anyway_within(items, limits, ranges)
-  finish("a day that can't fit, with all but two cars pinned", start)
-  check_kept(plan, ranges)
+  timed("a day that can't fit, with all but two cars pinned", yardsticks, () => {
+    check_kept(arrange_anyway_within(items, limits, ranges), ranges)
+  })
 }
 
 fn main() {
-  check_day(Options {})
-  check_refusal()
-  check_nearly_pinned()
-  check_hopeless(20, Options {})
-  check_hopeless(5_000, Options {})
+  check_day(Options {}, 1.6)
+  check_refusal(0.27)
+  check_nearly_pinned(16.5)
+  check_hopeless(20, Options {}, 16.5)
+  check_hopeless(5_000, Options {}, 20.5)
 
   evenly = Options { spread_evenly: true }
-  check_day(evenly)
-  check_hopeless(5_000, evenly)
+  check_day(evenly, 5.0)
+  check_hopeless(5_000, evenly, 29.0)
 }

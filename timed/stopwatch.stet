@@ -5,5 +5,6 @@ import unix { Process }
 pub fn cpu_time_of<E>(call: fn() fails E) -> Duration {
   start = Process.read_clock(:thread)
   call()
-  Duration.from_ms((Process.read_clock(:thread) - start) / 1_000_000)
+  seconds = F64(Process.read_clock(:thread) - start) / 1e9
+  Duration.from_float_seconds(seconds) else panic("no call takes that long")
 }
