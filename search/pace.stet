@@ -19,8 +19,9 @@ const lead_per_trait = 0.15
 const most_lead = 2.0
 
 // A kind that ran past its count for the course's next mark would take places from items that are
-// due by then. Each item too many costs it this much pull.
-const overrun_weight = 2.0
+// due by then. It loses this much pull, times the square of the excess, so that rounding a fraction
+// of an item up costs little.
+const overrun_weight = 1.5
 
 // The course is too coarse for narrow ranges, so an item gains up to this much as it comes due.
 const most_urgency = 2.0
@@ -170,7 +171,7 @@ pub fn Pace.group_pull(
   overrun = max(1.0 - @lag(rate, left, leg.end) - leg.gaps_at_end[track], 0.0)
   is_due_early = places.last < @batch_size - 1
   urgency = if is_due_early { most_urgency / (1.0 + F64(places.last - place) / 2.0) } else { 0.0 }
-  @head_starts[group] + kind_weight * lag - overrun_weight * overrun + urgency
+  @head_starts[group] + kind_weight * lag - overrun_weight * overrun * overrun + urgency
 }
 
 // How far a count would be behind its share of the places before `end`, if it took no more of them.

@@ -97,6 +97,14 @@ test "an even line is found again, whichever of its items are kept to their shif
   seed: Int,
 ) {
   set_time_limit(120s)
+  expect_found_again(style, chosen, ends, shifts, seed)
+}
+
+test "it's found even if each artist has less than one loud song to a shift" {
+  expect_found_again(:songs_by_artists, :plain, :earliest, 8, 95)
+}
+
+fn expect_found_again(style: Style, chosen: Chosen, ends: Ends, shifts: Shifts, seed: Int) {
   line = styled_line(600, style)
   var rng = random.new(seed), listed = positions(line.size)
   rng.shuffle(edit listed)
