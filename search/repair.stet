@@ -54,10 +54,11 @@ type Window { limit: Size, start: Size }
 
 // `suspects` has every crowded window, and maybe some that have since been mended. `touched` has
 // the limits that the current move affects. `leeway` is none if no item has a range. No move can
-// take the `penalty` below what's `forced`.
+// take the `penalty` below what's `forced`. If it `stays_near`, no move goes more than 128 places.
 type Search {
   groups: [Group],
   leeway: Leeway?,
+  stays_near: Bool = false,
   touched: List<Size> = [],
   sequence: List<Size>,
   tallies: List<Tally>,
@@ -338,10 +339,12 @@ fn Search.move_from(edit self, start: Size) -> Move? {
   if @leeway is not none and not @may_trade(place, other) { return none }
 
   // Each pin may leave something to mend, and a few costly moves would use up the steps for that.
-  is_costly = @leeway is not none and @tallies.size > many_limits and (other - place).abs() > near
+  is_costly = @has_costly_moves() and (other - place).abs() > near
   kind: MoveKind = if is_costly or @rng.chance(swap_share) { :swap } else { :reversal }
   Move { kind, first: min(place, other), last: max(place, other) }
 }
+
+fn Search.has_costly_moves(self) -> Bool { @leeway is not none and @tallies.size > many_limits }
 
 fn lookup_steps(groups: Size) -> Size { min(groups / groups_per_lookup_step, most_lookup_steps) }
 
@@ -356,7 +359,7 @@ fn Search.pick_partner(edit self, place: Size) -> Size? {
   require place < @sequence.size
   claim if result is some(other) { other < @sequence.size and other != place }
 
-  reach = if @rng.chance(0.5) { @sequence.size } else { 2 << @rng.below(7) }
+  reach = if @rng.chance(0.5) and not @stays_near { @sequence.size } else { 2 << @rng.below(7) }
   if @leeway is some(leeway) {
     return leeway.pick_partner(place, @places_at(place), reach, edit @rng)
   }

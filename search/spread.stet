@@ -53,6 +53,10 @@ pub fn spread(
     // It doesn't go on once it's stuck, since there's a sequence to fall back on.
     var repairs = Search.new(start, groups, limits, tail, seed)
     spend(edit repairs.steps, repaired.steps)
+
+    // A far swap shifts every count between its ends, and smoothing would have few moves to undo
+    // it.
+    repairs.stays_near = repairs.has_costly_moves()
     repairs.descend(max_steps)
     (start, penalty) = (repairs.sequence, repairs.penalty)
   }

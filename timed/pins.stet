@@ -1,5 +1,5 @@
-// Plans playlists that have thousands of artists, plenty of room and some pinned songs, with the
-// default steps. With the argument "large", it plans ones that take half a minute and 4 GB each.
+// Plans playlists that have thousands of artists, plenty of room and some pinned songs. With the
+// argument "large", it plans ones that take up to half a minute and 4 GB each.
 
 import random
 import spacing { Limit, Options, Range, Traits, arrange_within }
@@ -27,7 +27,7 @@ fn loud_drift(order: [Size]) -> F64 {
   F64(furthest) / F64(order.size)
 }
 
-fn check(playlist: Playlist, spread_evenly: Bool) {
+fn check(playlist: Playlist, options: Options) {
   Playlist { size, artists, pins: ranges } = playlist
   songs = List<Traits>.filled_by(size, song => {
     if is_loud(song) { ["a{song % artists}", "loud"] } else { ["a{song % artists}"] }
@@ -37,14 +37,14 @@ fn check(playlist: Playlist, spread_evenly: Bool) {
     + [Limit { name: "loud", at_most: 1, in_any: 2 }]
 
   start = Clock.monotonic()
-  plan = arrange_within(songs, limits, ranges, [], Options { spread_evenly })
+  plan = arrange_within(songs, limits, ranges, [], options)
   (taken, drift) = (Clock.monotonic() - start, loud_drift(plan.order))
   Console.print("{size} songs by {artists} artists, with {ranges.size} pins:")
   Console.print("  {plan.violations.size} violations, a drift of {drift}, in {taken.ms()} ms")
 
   if ranges.any(pin => plan.order[pin.earliest] != pin.item) { panic("a pin isn't kept") }
   if not plan.violations.is_empty() { panic("it didn't find an order that fits") }
-  if spread_evenly and drift > 3.0 { panic("loud drifts too far") }
+  if options.spread_evenly and drift > 3.0 { panic("loud drifts too far") }
 }
 
 // The pins are far enough apart for their own limits, and may be anywhere.
@@ -55,13 +55,20 @@ fn drawn(count: Size, edit rng: random.Rng) -> Playlist {
 }
 
 fn main() {
+  evenly = Options { spread_evenly: true }
   if Env.args().any(arg => arg == "large") {
-    check(Playlist { size: 40_000, artists: 25_000, pins: pins(10, 6, 1_001, 1_001) }, false)
-    check(Playlist { size: 40_000, artists: 25_000, pins: pins(10, 0, 20_000, 1_000) }, true)
+    check(Playlist { size: 40_000, artists: 25_000, pins: pins(10, 6, 1_001, 1_001) }, Options {})
+    check(Playlist { size: 40_000, artists: 25_000, pins: pins(10, 0, 20_000, 1_000) }, evenly)
     return
   }
 
   var rng = random.new(0)
-  for count in [100, 300, 500] { check(drawn(count, edit rng), false) }
-  check(drawn(10, edit rng), true)
+  for count in [100, 300, 500] { check(drawn(count, edit rng), Options {}) }
+  check(drawn(10, edit rng), evenly)
+
+  // Like the large ones, these have too few steps for smoothing.
+  for gap in [97, 150, 200, 251] {
+    playlist = Playlist { size: 10_000, artists: 6_250, pins: pins(10, 0, 5_000, gap) }
+    check(playlist, Options { ..evenly, max_steps: 4 * 10_000 * 6_251 })
+  }
 }
