@@ -34,6 +34,7 @@ None.
 - A day of 10,000 cars with five options, each with its own range, is planned or refused in under ten seconds, whether or not it's spread evenly.
 - With the default steps, a large playlist that has plenty of room fits, and is spread if I ask, even with a few pins. A `max_steps` that I set is never raised, even if setting up would use all of it.
 - With `spread_evenly`, which is off by default, each trait's drift is kept small, though not always the least possible. A trait's share of the first m places is m, times the number of the batch's items that have it, divided by the batch's size. Its drift is the furthest that its count in the first m places gets from that share, for any m. The tail counts toward neither.
+- Where my ranges leave room for an even order, spreading finds one that's about as even, in whatever order I list the items.
 - In spreading, rare traits don't cost a common one its evenness, however many of them an item has.
 
 ## Decisions

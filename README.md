@@ -83,11 +83,12 @@ Console.print(spread.order.map(at => if at < 3 { "#" } else { "." }).join(""))  
 
 A trait's share of the first m places is m, times the number of the batch's items that have it, divided by the batch's size. Its **drift** is the furthest that its real count there gets from that share, for any m. The tail counts toward neither.
 - The switch keeps every trait's drift small, but not always the least possible. On a line of cars it's about 1, and 2 to 4 if the line is very tight or has millions of cars.
+- Where your ranges leave room for an even order, it finds one that's about as even, in whatever order you list the items. With shifts or shared deadlines the drift is typically 1, and seldom over 3. Thousands of different ranges are followed more roughly, and can leave a drift of 10 or more in a large batch, unless you give it in an even order that fits.
 - A trait matters no more for having more limits. Rare traits, which at most a tenth of the items have, together count as one on an item that has several. A trait that only one item has, or that its limits leave free, isn't spread.
 - **Ranges and limits outrank it.** The plan is never more crowded than with the switch off, and a call is refused just as it would be. So ranges or limits can force a large drift.
 - **A large batch that's very tight, or keeps some crowding, may stay uneven,** even if another order would avoid that. A plan doesn't report its drift.
 
-The package makes the usual plan, and then a second first pass that goes by pace. If that's more crowded, it's repaired with what's left of `max_steps`, even though the usual plan fits, and dropped if that fails. Then the order is smoothed by moves that add no crowding, for up to a quarter of `max_steps` more. So raise `max_steps` to spread harder, and don't set it near 0, which may leave the usual plan as it is. Smoothing takes as much memory as repairs do, and is skipped if it would have fewer steps than the items times the limits.
+The package makes the usual plan, and then a second first pass that goes by pace, on a course that it has planned around the ranges. If that's more crowded, it's repaired with what's left of `max_steps`, even though the usual plan fits, and dropped if that fails. Then the order is smoothed by moves that add no crowding, for up to a quarter of `max_steps` more. So raise `max_steps` to spread harder, and don't set it near 0, which may leave the usual plan as it is. Smoothing takes as much memory as repairs do, and is skipped if it would have fewer steps than the items times the limits.
 
 ## The search
 It groups identical items, places the tightest traits first, and repairs crowded windows by swaps and reversals. Items with the same traits and the same allowed places keep their given order. Unless you spread evenly, it aims only to meet the limits, so a trait with room to spare tends to come early.
@@ -96,7 +97,7 @@ If your order keeps the ranges, and is less crowded than the first pass's, the r
 
 **Always look at `plan.violations`.** Traits that each fit alone may not fit together, and on a very tight batch the search may miss an order that exists. With ten traits that are each near their room, it misses more often than not from about 30 items up. Ranges leave fewer moves, so it misses sooner with them: if every item has a narrow range, a large or tight batch often keeps some crowding that another order would avoid. It stops when nothing is left to mend, or only pinned items crowd the line, or after `Options { max_steps }`. Raise that, or try another `seed`, to search harder. The repairs begin by looking at every window, which takes about one step for each item and limit, and 8 more for each window that's crowded, so a smaller `max_steps` repairs nothing. The default is a million steps for each item, up to a billion, which is a few seconds' worth. But it's never less than four times the items times the limits that they come under, so a large playlist has steps left for its moves. A move among thousands of different ranges takes longer, and so uses more steps.
 
-**`max_steps` limits only the repairs and the smoothing.** The rest of a call takes time that grows with the items times the limits that they come under, and with the items times the traits of all the distinct items. Items with different allowed places count as distinct. Repairs, if any are needed, take about 4 bytes for each item and limit, and more for each crowded window. A limit costs next to nothing if its trait is neither in the batch nor in the part of the tail that its windows reach. The part of the tail that no window reaches is only read through, in about 0.2 s for a million items.
+**`max_steps` limits only the repairs and the smoothing.** The rest of a call takes time that grows with the items times the limits that they come under, and with the items times the traits of all the distinct items. Items with different allowed places count as distinct. Repairs, if any are needed, take about 4 bytes for each item and limit, and more for each crowded window. A limit costs next to nothing if its trait is neither in the batch nor in the part of the tail that its windows reach. The part of the tail that no window reaches is only read through, to check and note its traits.
 
 | On one core | Time |
 |-|-|
@@ -136,9 +137,10 @@ The proofs don't cover running out of memory, and they take the claims of Stet's
 ## What's only tested
 - How good the order is. Small batches are compared with trying every order, and large ones are made from lines that are known to fit.
 - That a plan is never more crowded than the order that you gave, if that keeps the ranges.
-- How small the drift is, that a trait's number of limits doesn't weigh on it, and that a plan is never more crowded for being spread evenly.
+- How small the drift is, with or without ranges and rare traits, that a trait's number of limits doesn't weigh on it, and that a plan is never more crowded for being spread evenly.
+- That the default steps are enough for a large playlist with a few pins. It's only proved that they're at least four times the items times the limits that the search follows, up to 2^56. slow/pins.sh runs the largest of these tests, which the gate leaves out.
 - That ranges which rule out no place don't change the plan.
-- That the repairs stop early only when nothing is left to mend. It's proved that the usual plan's repairs, once begun, go on until their steps are used or, by their own count, only pinned items crowd the line. That their count is right is only tested, but the listed violations don't depend on it. On a very large batch, the steps can be used up before the first move.
+- That the repairs stop early only when nothing is left to mend. It's proved that the usual plan's repairs, once begun, go on until their steps are used or, by their own count, only pinned items crowd the line. That their count is right is only tested, but the listed violations don't depend on it. A small `max_steps`, or a very large batch that's crowded throughout, can use up the steps before the first move.
 - That steps stand for time. Each part of a move is checked to be charged, and large batches that can't fit are run against the clock.
 - That unused limits and the far part of the tail don't change the order, and take little time.
 - That items with the same traits and allowed places keep their order, and that shortages come in the order of the limits.
