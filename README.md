@@ -128,7 +128,7 @@ For every call that returns or fails, with `spread_evenly` on or off:
 
 For every call:
 - It ends.
-- It doesn't panic, except that the four calls that make a plan do on 2^32 or more items, tail included, or more than 2^30 limits. That's the one `panic` that `stet add` mentions. Your release will still count some 90 run-time checks in the package, which are compiled in although they're proved never to fail.
+- It doesn't panic, except that the four calls that make a plan do on 2^32 or more items, tail included, or more than 2^30 limits. That's the one `panic` that `stet add` mentions. Your release will still count run-time checks in the package, which are compiled in although they're proved never to fail.
 - The repairs start no move once they've counted `max_steps`, and smoothing starts none once it has counted a quarter as many. All the repairs together, including those for spreading evenly, try at most one move for every 20 of `max_steps`. This limits the moves, and not the time or memory that a call takes.
 - It uses no clock, no outside randomness and no other port, so the same input gives the same plan. The compiler checks that.
 

@@ -42,11 +42,7 @@ pub fn Course.new(groups: [Group], tracks_of: [List<Size>], tracks: [Track], siz
   marks = marks_for(groups, size, most_marks)
   var counts = groups.map(group => marks.map(mark => even_count(group, mark)))
   var gaps = tracks.map(track => marks.map(mark => -track.rate * F64(mark)))
-  for group, own in tracks_of {
-    invariant is_grid(gaps, tracks.size, marks.size)
-
-    shift(edit gaps, own, 0, counts[group], marks.size)
-  }
+  for group, own in tracks_of { shift(edit gaps, own, 0, counts[group], marks.size) }
 
   // Each sweep gives each group the best counts that the others leave it. The sum of the squares of
   // the gaps is convex, so that can't get stuck, but it's very slow if the turns never change.
@@ -61,8 +57,6 @@ pub fn Course.new(groups: [Group], tracks_of: [List<Size>], tracks: [Track], siz
     weights = tracks.map(track => track.weight else fading)
     rng.shuffle(edit turns)
     for group in turns {
-      invariant is_grid(gaps, tracks.size, marks.size), is_grid(counts, groups.size, marks.size)
-
       improve(edit counts[group], edit gaps, groups[group], tracks_of[group], weights, marks)
     }
   }

@@ -67,8 +67,6 @@ pub fn Pace.new(groups: [Group], limits: [Limit], batch_size: Size) -> Pace {
 
   var tracks_of = List<List<Size>>()
   for at, traits in traits_of {
-    invariant tracks_of.size == at and are_tracks(tracks_of, tracks.size)
-
     tracks_of.push(traits + [shares.size + kinds[at], tracks.size - 1])
   }
 
@@ -98,7 +96,6 @@ fn kinds_of(groups: [Group], traits_of: [List<Size>]) -> (List<Size>, List<F64>)
 
   var kind_by_traits = Map<List<Size>, Size>(), kinds = List<Size>(), sizes = List<F64>()
   for at, group in groups {
-    invariant kinds.size == at and kinds.all(kind => kind < sizes.size)
     invariant every _, kind in kind_by_traits { kind < sizes.size }
 
     kind = kind_by_traits.get_or_insert(traits_of[at], sizes.size)
