@@ -21,14 +21,14 @@ pub fn violations(line: [Traits], tail_size: Size, limits: [Limit]) -> List<Viol
   claim result == recounted(line, tail_size, limits)
   claim result.is_empty() == every limit in limits { keeps_limit(line, tail_size, limit) }
 
-  ends = trait_ends(line)
+  places_of = trait_places(line)
   var found = List<Violation>()
   for limit in limits {
     // Counting takes a pass over the batch, and a long tail may have many traits that are out of
     // their windows' reach.
     reach = max(tail_size + 1 - limit.in_any, 0)
-    if ends.get(limit.name) is some(end) and end > reach {
-      found.append(violations_of(line, tail_size, limit))
+    if places_of.get(limit.name) is some(places) and places.any(at => at >= reach) {
+      found.append(violations_of(line, tail_size, limit, places))
     } else {
       proof absent_is_clear(line, tail_size, limit, line.size)
     }
@@ -37,22 +37,61 @@ pub fn violations(line: [Traits], tail_size: Size, limits: [Limit]) -> List<Viol
   found
 }
 
-// For each trait, where the part of the line that has it ends.
-fn trait_ends(line: [Traits]) -> Map<Text, Size> {
-  claim every at, item in line {
-    every name in item { ends_after(result, name, at) }
+// For each trait, the places in the line that have it.
+fn trait_places(line: [Traits]) -> Map<Text, List<Size>> {
+  claim every name: Text {
+    every at: Size {
+      is_listed(result, name, at) == (at < line.size and line[at].has(name))
+    }
   }
 
-  var ends = Map<Text, Size>()
-  for at, item in line {
-    for name in item { ends[name] = at + 1 }
+  var places_of = Map<Text, List<Size>>()
+  for place, item in line {
+    invariant every name: Text {
+      every at: Size {
+        is_listed(places_of, name, at) == (at < place and line[at].has(name))
+      }
+    }
+
+    for done, own in item {
+      invariant every name: Text {
+        every at: Size {
+          is_listed(places_of, name, at)
+            == ((at < place and line[at].has(name)) or (at == place and item[..done].has(name)))
+        }
+      }
+
+      places_of.get_or_insert(own, []).push(place)
+    }
   }
 
-  ends
+  places_of
 }
 
-fn violations_of(line: [Traits], tail_size: Size, limit: Limit) -> List<Violation> {
+// Whether each place from `first` up to `end` is one of `places`.
+fn marked(places: [Size], first: Size, end: Size) -> List<Bool> {
+  proved require first <= end, every at in places { at < end }
+  claim result.size == end - first
+  claim every at in first..end { result[at - first] == places.has(at) }
+
+  var marks = List.filled(end - first, false)
+  for done, place in places {
+    invariant marks.size == end - first
+    invariant every at in first..end { marks[at - first] == places[..done].has(at) }
+
+    if place >= first { marks[place - first] = true }
+  }
+
+  marks
+}
+
+// It's given the trait's `places`, since comparing every item's names for each limit is slow.
+fn violations_of(line: [Traits], tail_size: Size, limit: Limit, places: [Size]) -> List<Violation> {
   require tail_size <= line.size
+  proved require every at: Size {
+    places.has(at) == (at < line.size and line[at].has(limit.name))
+  }
+
   claim result == recounted_up_to(line, tail_size, limit, line.size)
   claim result.is_empty() == keeps_limit(line, tail_size, limit)
 
@@ -60,6 +99,7 @@ fn violations_of(line: [Traits], tail_size: Size, limit: Limit) -> List<Violatio
 
   // No window that reaches the batch starts before this.
   first = max(tail_size - width, 0)
+  has_trait = marked(places, first, line.size)
   var found = List<Violation>(), count = 0
   for at in first..line.size {
     invariant count == count_with_trait(line, limit.name, max(at - width, first), at)
@@ -68,8 +108,8 @@ fn violations_of(line: [Traits], tail_size: Size, limit: Limit) -> List<Violatio
       count_with_trait(line, limit.name, end - width, end) <= limit.at_most
     }
 
-    if line[at].has(limit.name) { count += 1 }
-    if at - width >= first and line[at - width].has(limit.name) { count -= 1 }
+    if has_trait[at - first] { count += 1 }
+    if at - width >= first and has_trait[at - width - first] { count -= 1 }
     end = at + 1
     if end >= width and end > tail_size and count > limit.at_most {
       found.push(Violation { limit, start: end - width - tail_size, end: end - tail_size, count })
@@ -130,8 +170,8 @@ pub spec fn keeps_limit(line: [Traits], tail_size: Size, limit: Limit) -> Bool {
   }
 }
 
-spec fn ends_after(ends: Map<Text, Size>, name: Text, at: Int) -> Bool {
-  ends.get(name) is some(end) and end > at
+spec fn is_listed(places_of: Map<Text, List<Size>>, name: Text, at: Size) -> Bool {
+  places_of.get(name) is some(places) and places.has(at)
 }
 
 proof fn part_holds_no_more(line: [Traits], name: Text, start: Int, end: Int) {
