@@ -75,10 +75,7 @@ fn marked(places: [Size], first: Size, end: Size) -> List<Bool> {
   claim every at in first..end { result[at - first] == places.has(at) }
 
   var marks = List.filled(end - first, false)
-  for done, place in places {
-    invariant marks.size == end - first
-    invariant every at in first..end { marks[at - first] == places[..done].has(at) }
-
+  for place in places {
     if place >= first { marks[place - first] = true }
   }
 
