@@ -1,4 +1,6 @@
-import spacing { NoLimit, Options, Plan, Shortage, TooCommon, arrange, arrange_anyway, shortages }
+import spacing {
+  NoLimit, Options, Plan, Shortage, TooCommon, Violation, arrange, arrange_anyway, shortages,
+}
 import ./helpers { Flags, Ratios, batch, expect_honest, items_of, limit, limits_of }
 
 test "demanding items are spaced out, and identical ones keep their order" {
@@ -16,6 +18,14 @@ test "a window that the tail has already spoiled is listed, and isn't made worse
   expect plan.violations.map(window => (window.start, window.end, window.count)) == [(-2, 1, 2)]
 }
 
+test "a banned trait in the tail is listed, and the batch isn't refused" {
+  ban = limit("a", 0, 3)
+  expect arrange(batch("- - -"), [ban], batch("a")) == Plan {
+    order: [0, 1, 2],
+    violations: [Violation { limit: ban, start: -1, end: 2, count: 1 }],
+  }
+}
+
 test "an empty batch, and one without limits" {
   expect arrange([], [limit("a", 0, 2)], batch("a a")) == Plan { order: [], violations: [] }
   expect arrange(batch("- - -"), []) == Plan { order: [0, 1, 2], violations: [] }
@@ -30,6 +40,16 @@ test "a trait that's too common is refused, unless an order is wanted anyway" {
 
   expect "{refusal}" == "too common to fit: a: 3 in the batch, and room for 2"
   expect arrange_anyway(items, limits).violations.size == 1
+}
+
+test "the tail can leave no room in a line that's shorter than a window" {
+  (items, rare, tail) = (batch("a -"), limit("a", 1, 10), batch("a"))
+  expect arrange(items, [rare], tail) fails TooCommon {
+    shortages: [Shortage { name: "a", count: 1, room: 0 }],
+  }
+
+  expect arrange_anyway(items, [rare], tail).violations
+    == [Violation { limit: rare, start: -1, end: 2, count: 2 }]
 }
 
 test "traits that fit alone but not together get an order, with its violations" {

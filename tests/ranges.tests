@@ -37,6 +37,12 @@ test "every range is kept, even with no steps" {
   expect arrange_within(batch("- - -"), [], ranges, [], Options { max_steps: 0 }).order == [2, 0, 1]
 }
 
+test "items are alike however their traits and their ranges are written" {
+  ranges = [Range { item: 0, earliest: -5 }, Range { item: 1, latest: 99 }]
+  expect arrange_within(batch("ab baa - -"), [limit("a", 1, 3), limit("b", 1, 2)], ranges)
+    == Plan { order: [0, 2, 3, 1], violations: [] }
+}
+
 test "an overbooked stretch is refused both ways" {
   items = batch("- - - - - -")
   ranges = [0, 1].map(item => Range { item, earliest: 1, latest: 2 })

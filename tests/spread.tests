@@ -1,5 +1,5 @@
 import spacing {
-  Limit, Options, Plan, Range, Shortage, TooCommon, Traits, arrange, arrange_anyway,
+  Limit, Options, Plan, Range, Shortage, TooCommon, Traits, Violation, arrange, arrange_anyway,
   arrange_anyway_within, arrange_within,
 }
 import ./helpers {
@@ -71,6 +71,26 @@ test "a trait that's too common is still refused" {
 test "a batch with nothing to spread keeps its order" {
   expect arrange([], song_limits, [], evenly) == Plan { order: [], violations: [] }
   expect arrange(batch("- - - -"), song_limits, [], evenly).order == [0, 1, 2, 3]
+}
+
+test "a trait that its limit leaves free isn't spread" {
+  expect arrange(batch("a a a - - -"), [limit("a", 1, 1)], [], evenly)
+    == Plan { order: [0, 1, 2, 3, 4, 5], violations: [] }
+}
+
+test "a batch that's all pinned keeps its pins, and the crowding that they force" {
+  (apart, pins) = (limit("a", 1, 2), List.filled_by(4, item => pin(item, 3 - item)))
+  expect arrange_within(batch("a a - -"), [apart], pins, [], evenly) == Plan {
+    order: [3, 2, 1, 0],
+    violations: [Violation { limit: apart, start: 2, end: 4, count: 2 }],
+  }
+}
+
+test "items that are due early outrank spreading, even with no steps" {
+  ranges = [3, 4, 5].map(item => Range { item, latest: 2 })
+  options = each(evenly, Options { ..evenly, max_steps: 0 })
+  expect arrange_within(batch("a a - - - -"), [limit("a", 1, 2)], ranges, [], options)
+    == Plan { order: [3, 4, 5, 0, 2, 1], violations: [] }
 }
 
 fn worst_drift(plan: Plan, items: [Traits], limits: [Limit]) -> F64 {

@@ -29,6 +29,16 @@ test "a line that's shorter than a window is one window" {
   expect violations(batch("a a"), [two_in_five], batch("a")) == [crowded(-1, 2, 3)]
 }
 
+test "windows are listed by limit and then by place, and again for a limit that's given twice" {
+  (a, b) = (limit("a", 1, 2), limit("b", 1, 2))
+  expect violations(batch("ab ab a"), [b, a, b]) == [
+    Violation { limit: b, start: 0, end: 2, count: 2 },
+    Violation { limit: a, start: 0, end: 2, count: 2 },
+    Violation { limit: a, start: 1, end: 3, count: 2 },
+    Violation { limit: b, start: 0, end: 2, count: 2 },
+  ]
+}
+
 test "a trait that's listed twice counts once" {
   expect violations(batch("aa aa - - -"), [two_in_five]) == []
 }
