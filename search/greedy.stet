@@ -20,9 +20,10 @@ import ./sizes { max_limits, max_places }
 // window with the next place, and `left` counts the items with its trait that are yet to be placed.
 type Progress { limit: Limit, recent: Deque<Int>, left: Int }
 
-// What it would mean to put a trait, or all of a group's traits, in the next place. `pull` is
-// how much the place is wanted.
-type Score { crowding: Int = 0, pull: F64 = 0.0 }
+// What it would mean to put a trait, or all of a group's traits, in the next place. `excess` is how
+// far over their limits that would put the windows that end there, and `pull` is how much the place
+// is wanted.
+type Score { excess: Int = 0, pull: F64 = 0.0 }
 
 // Returns the group for each place. With a `pace`, it goes by that and not by tightness.
 pub fn first_sequence(
@@ -89,7 +90,7 @@ pub fn first_sequence(
     for limit in 0..limits.size {
       invariant progress.size == limits.size, scores.size == limits.size
       invariant every one in progress { one.is_within(tail.size + place) }
-      invariant every at in 0..limit { 0 <= scores[at].crowding <= max_places }
+      invariant every at in 0..limit { 0 <= scores[at].excess <= max_places }
 
       scores[limit] = progress[limit].score_at(place)
     }
@@ -99,7 +100,7 @@ pub fn first_sequence(
       leg = kept.course.leg_at(place)
       for limit in 0..limits.size {
         invariant scores.size == limits.size
-        invariant every score in scores { 0 <= score.crowding <= max_places }
+        invariant every score in scores { 0 <= score.excess <= max_places }
 
         scores[limit].pull = kept.trait_pull(limit, progress[limit].left, place, leg)
       }
@@ -193,7 +194,7 @@ fn best_of(
   proved require choices.all(group => group < groups.size)
   proved require every group in groups { are_limits(group.limits, scores.size) }
   proved require scores.size <= max_limits,
-    every score in scores { 0 <= score.crowding <= max_places }
+    every score in scores { 0 <= score.excess <= max_places }
   claim choices.is_empty() or choices.has(result)
 
   var choice: Size = 0, best = Score {}
@@ -201,7 +202,7 @@ fn best_of(
     var score = Score {}
     proof few_limits_apply(groups[group].limits, scores.size)
     for limit in groups[group].limits {
-      score.crowding += scores[limit].crowding
+      score.excess += scores[limit].excess
       score.pull += scores[limit].pull
     }
 
@@ -214,7 +215,7 @@ fn best_of(
 }
 
 fn Score.beats(self, other: Score) -> Bool {
-  @crowding < other.crowding or (@crowding == other.crowding and @pull > other.pull)
+  @excess < other.excess or (@excess == other.excess and @pull > other.pull)
 }
 
 fn Progress.new(limit: Limit, tail: [Traits]) -> Progress {
@@ -232,13 +233,13 @@ fn Progress.new(limit: Limit, tail: [Traits]) -> Progress {
 // Places have to be scored in rising order, since this forgets those that are out of reach.
 fn Progress.score_at(edit self, place: Size) -> Score {
   claim @recent.size <= old @recent.size and @left == old @left
-  claim 0 <= result.crowding <= @recent.size + 1
+  claim 0 <= result.excess <= @recent.size + 1
 
   while @recent.first() is some(oldest) and oldest <= place - @limit.in_any {
     _ = @recent.pop_front()
   }
 
-  Score { crowding: max(@recent.size + 1 - @limit.at_most, 0), pull: @places_needed() }
+  Score { excess: max(@recent.size + 1 - @limit.at_most, 0), pull: @places_needed() }
 }
 
 // Roughly how long a line the remaining items need. A trait that's banned gains nothing by going

@@ -1,4 +1,4 @@
-// Repairs crowded windows by swaps and reversals. It makes each move that leaves the penalty no
+// Repairs crowded windows by swaps and reversals. It makes each move that leaves the crowding no
 // higher, since most of the way to a better sequence is over level ground. When that stops
 // helping, it shakes the sequence with a few moves that may make it worse. No move takes an item
 // out of its allowed places.
@@ -17,7 +17,7 @@ import ./groups {
 import ./leeway { Leeway }
 import ./pace { Share, unevenness }
 import ./sizes { max_limits, max_places }
-import ./tally { Move, MoveKind, Penalty, Starts, Tally, max_penalty, penalty_means_crowding }
+import ./tally { Move, MoveKind, Crowding, Starts, Tally, max_crowding, crowding_is_in_a_window }
 
 const swap_share = 0.4
 
@@ -54,7 +54,7 @@ type Window { limit: Size, start: Size }
 
 // `suspects` has every crowded window, and maybe some that have since been mended. `touched` has
 // the limits that the current move affects. `leeway` is none if no item has a range. No move can
-// take the `penalty` below what's `forced`. If it `stays_near`, no move goes more than 128 places.
+// take the `crowding` below what's `forced`. If it `stays_near`, no move goes more than 128 places.
 type Search {
   groups: [Group],
   leeway: Leeway?,
@@ -63,8 +63,8 @@ type Search {
   sequence: List<Size>,
   tallies: List<Tally>,
   suspects: Set<Window>,
-  penalty: Penalty,
-  forced: Penalty,
+  crowding: Crowding,
+  forced: Crowding,
   rng: random.Rng,
   steps: Int,
 }
@@ -78,13 +78,13 @@ type Search {
   claim @groups.all(group => group.places.last < @sequence.size)
   claim if @leeway is some(leeway) { leeway.batch_size() == @sequence.size }
 
-  // Every item is in a place that it's allowed, and only pins can force a penalty.
+  // Every item is in a place that it's allowed, and only pins can force any crowding.
   claim is_in_place(@sequence, @groups)
   claim @leeway is not none or are_free(@groups, @sequence.size)
   claim @forced >= 0 and (@forced == 0 or @groups.any(group => group.places.is_pin()))
 
-  // While there's a penalty, a crowded window can be found among the suspects.
-  claim @penalty == @tallies.sum(tally => tally.penalty)
+  // While there's any crowding, a crowded window can be found among the suspects.
+  claim @crowding == @tallies.sum(tally => tally.crowding)
   claim are_windows(@suspects, @tallies)
   claim every limit, tally in @tallies { has_crowded(@suspects, limit, tally) }
 
@@ -110,12 +110,12 @@ pub fn repair(
 
   if not has_choice(groups) { return Repaired { sequence, steps: 0 } }
 
-  penalty = penalty_of(sequence, groups, limits, tail)
-  if penalty == 0 { return Repaired { sequence, steps: 0 } }
+  crowding = crowding_of(sequence, groups, limits, tail)
+  if crowding == 0 { return Repaired { sequence, steps: 0 } }
 
   as_given = given_sequence(groups)
   is_better =
-    keeps_ranges(as_given, groups) and penalty_of(as_given, groups, limits, tail) < penalty
+    keeps_ranges(as_given, groups) and crowding_of(as_given, groups, limits, tail) < crowding
   start = if is_better { as_given } else { sequence }
   var search = Search.new(start, groups, limits, tail, seed)
   best = search.run(max_steps)
@@ -124,30 +124,30 @@ pub fn repair(
 
 fn has_choice(groups: [Group]) -> Bool { groups.count(group => not group.places.is_pin()) >= 2 }
 
-// The penalty of the pinned items alone, which the others can only add to.
-fn forced_penalty(sequence: [Size], groups: [Group], limits: [Limit], tail: [Traits]) -> Penalty {
+// The crowding of the pinned items alone, which the others can only add to.
+fn forced_crowding(sequence: [Size], groups: [Group], limits: [Limit], tail: [Traits]) -> Crowding {
   proved require can_search(sequence, groups, limits, tail) and groups.size >= 2
   claim result >= 0 and (result == 0 or groups.any(group => group.places.is_pin()))
 
   if not groups.any(group => group.places.is_pin()) { return 0 }
   only_pins =
     groups.map(group => if group.places.is_pin() { group } else { Group { ..group, limits: [] } })
-  penalty_of(sequence, only_pins, limits, tail)
+  crowding_of(sequence, only_pins, limits, tail)
 }
 
 // Unlike a search, this holds only one limit's counts at a time.
-fn penalty_of(sequence: [Size], groups: [Group], limits: [Limit], tail: [Traits]) -> Penalty {
+fn crowding_of(sequence: [Size], groups: [Group], limits: [Limit], tail: [Traits]) -> Crowding {
   proved require can_search(sequence, groups, limits, tail) and groups.size >= 2
   claim result >= 0
 
-  var penalty: Penalty = 0
+  var crowding: Crowding = 0
   for limit, places in places_by_limit(sequence, groups, limits.size) {
-    invariant 0 <= penalty <= limit * max_penalty
+    invariant 0 <= crowding <= limit * max_crowding
 
-    penalty += new_tally(limits[limit], tail, places, sequence.size).penalty
+    crowding += new_tally(limits[limit], tail, places, sequence.size).crowding
   }
 
-  penalty
+  crowding
 }
 
 // For each limit, the places that have its trait.
@@ -185,24 +185,24 @@ fn Search.run(edit self, max_steps: Size) -> List<Size> {
     old @steps + steps_per_pick * Search.pick_move.calls.size < max_steps
   }
 
-  claim @penalty <= @forced or @steps >= max_steps
+  claim @crowding <= @forced or @steps >= max_steps
   claim @steps >= old @steps
   claim @steps >= old @steps + steps_per_pick * Search.pick_move.calls.size
   claim is_sequence_of(result, old @groups) and is_in_place(result, old @groups)
 
-  var best = @sequence, best_penalty = @penalty
+  var best = @sequence, best_crowding = @crowding
   loop {
     decreases max(max_steps - @steps, 0)
     invariant @steps >= old @steps + steps_per_pick * Search.pick_move.calls.size
 
     @descend(max_steps)
-    if @penalty < best_penalty { (best, best_penalty) = (@sequence, @penalty) }
+    if @crowding < best_crowding { (best, best_crowding) = (@sequence, @crowding) }
     if not @should_go_on(max_steps) { return best }
     @shake(max_steps)
   }
 }
 
-fn Search.should_go_on(self, max_steps: Size) -> Bool { @penalty > @forced and @steps < max_steps }
+fn Search.should_go_on(self, max_steps: Size) -> Bool { @crowding > @forced and @steps < max_steps }
 
 fn Search.new(
   take sequence: List<Size>,
@@ -225,11 +225,11 @@ fn Search.new(
     limit => new_tally(limits[limit], tail, places_with[limit], sequence.size),
   )
 
-  var penalty: Penalty = 0, suspects = Set<Window>(), steps = 0
+  var crowding: Crowding = 0, suspects = Set<Window>(), steps = 0
   for limit, tally in tallies {
-    invariant 0 <= penalty <= limit * max_penalty
+    invariant 0 <= crowding <= limit * max_crowding
 
-    penalty += tally.penalty
+    crowding += tally.crowding
     every_window = Starts { from: 0, to: tally.window_count() }
     note_crowded(edit suspects, edit steps, limit, tally, every_window)
   }
@@ -240,14 +240,14 @@ fn Search.new(
     none
   }
 
-  forced = forced_penalty(sequence, groups, limits, tail)
+  forced = forced_crowding(sequence, groups, limits, tail)
   Search {
     groups,
     leeway,
     sequence,
     tallies,
     suspects,
-    penalty,
+    crowding,
     forced,
     rng: random.new(seed),
     steps,
@@ -269,16 +269,16 @@ fn Search.descend(edit self, max_steps: Size) {
     decreases max_steps - @steps
     invariant @steps >= old @steps + steps_per_pick * Search.pick_move.calls.size
 
-    before = @penalty
+    before = @crowding
     @try_move()
-    since_gain = if @penalty < before { 0 } else { since_gain + 1 }
+    since_gain = if @crowding < before { 0 } else { since_gain + 1 }
     if since_gain >= pairs * patience { return }
   }
 }
 
 fn Search.shake(edit self, max_steps: Size) {
   claim @steps >= old @steps + steps_per_pick * Search.pick_move.calls.size
-  claim if old @penalty > old @forced and old @steps < max_steps { @steps > old @steps }
+  claim if old @crowding > old @forced and old @steps < max_steps { @steps > old @steps }
 
   for round in 0..moves_per_shake {
     invariant @steps >= old @steps + steps_per_pick * Search.pick_move.calls.size
@@ -294,7 +294,7 @@ fn Search.shake(edit self, max_steps: Size) {
 
 fn Search.try_move(edit self) {
   require @steps < Size.largest()
-  proved require @penalty > 0
+  proved require @crowding > 0
   claim @steps >= old @steps + steps_per_pick
   claim Search.pick_move.calls.size == 1
 
@@ -309,7 +309,7 @@ fn Search.try_move(edit self) {
 // opens gaps for those items. There's no move if the ranges keep the two items from trading places.
 fn Search.pick_move(edit self) -> Move? {
   require @steps < Size.largest()
-  proved require @penalty > 0
+  proved require @crowding > 0
   claim if result is some(move) { move.last < @sequence.size }
   claim @steps >= old @steps + steps_per_pick
   claim if @leeway is none { @steps == old @steps + steps_per_pick }
@@ -370,7 +370,7 @@ fn Search.pick_partner(edit self, place: Size) -> Size? {
 }
 
 fn Search.pick_culprit(edit self) -> Size {
-  proved require @penalty > 0
+  proved require @crowding > 0
   claim result < @sequence.size
 
   proof some_window_is_crowded(@tallies)
@@ -461,15 +461,15 @@ fn Search.is_no_worse(edit self, move: Move) -> Bool {
   claim @steps >= old @steps
 
   // `unseen` is the most that the limits not yet looked at could win back.
-  var change: Penalty = 0, unseen = @touched.sum(limit => @tallies[limit].penalty)
+  var change: Crowding = 0, unseen = @touched.sum(limit => @tallies[limit].crowding)
   for done, limit in @touched {
-    invariant change.abs() <= done * max_penalty
-    invariant -done * max_penalty <= unseen <= @touched.size * max_penalty
+    invariant change.abs() <= done * max_crowding
+    invariant -done * max_crowding <= unseen <= @touched.size * max_crowding
 
     tally = @tallies[limit]
     spend(edit @steps, 2 * min(tally.width, move.last - move.first))
     change += tally.change(move)
-    unseen -= tally.penalty
+    unseen -= tally.crowding
     if change > unseen { return false }
   }
 
@@ -486,19 +486,19 @@ fn Search.apply(edit self, move: Move) {
     invariant @steps >= old @steps
     invariant @tallies.size == old @tallies.size
       and @tallies.all(tally => tally.batch_size() == @sequence.size)
-    invariant @penalty == @tallies.sum(tally => tally.penalty)
+    invariant @crowding == @tallies.sum(tally => tally.crowding)
     invariant are_windows(@suspects, @tallies)
     invariant every limit, tally in @tallies { has_crowded(@suspects, limit, tally) }
 
-    proof sum_bounds(@tallies, tally => tally.penalty, 0, max_penalty)
+    proof sum_bounds(@tallies, tally => tally.crowding, 0, max_crowding)
     limit = @touched[at]
     edit tally = @tallies[limit]
     spend(edit @steps, distance / counts_per_step)
-    @penalty -= tally.penalty
+    @crowding -= tally.crowding
     tally.apply(move)
-    @penalty += tally.penalty
-    proof penalty_means_crowding(tally)
-    if tally.penalty == 0 { continue }
+    @crowding += tally.crowding
+    proof crowding_is_in_a_window(tally)
+    if tally.crowding == 0 { continue }
     (left, right) = tally.edges(move)
     note_crowded(edit @suspects, edit @steps, limit, tally, left)
     note_crowded(edit @suspects, edit @steps, limit, tally, tally.mirrored(move))
@@ -585,12 +585,12 @@ spec fn has_crowded(suspects: Set<Window>, limit: Size, tally: Tally) -> Bool {
 }
 
 proof fn some_window_is_crowded(tallies: [Tally]) {
-  require tallies.sum(tally => tally.penalty) > 0
+  require tallies.sum(tally => tally.crowding) > 0
   claim any tally in tallies {
     any start in 0..tally.window_count() { tally.is_over(start) }
   }
 
-  if tallies.first_where(tally => tally.penalty > 0) is some(tally) {
-    penalty_means_crowding(tally)
+  if tallies.first_where(tally => tally.crowding > 0) is some(tally) {
+    crowding_is_in_a_window(tally)
   }
 }

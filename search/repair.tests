@@ -28,14 +28,14 @@ test "the search's bookkeeping matches a fresh start after each move" (
 
   var search = Search.new(bunched, grouped, rules, tail, seed)
   for round in 1..=30 {
-    if search.penalty == 0 { break }
-    before = search.penalty
+    if search.crowding == 0 { break }
+    before = search.crowding
     is_shake = round % 10 == 0
     if is_shake { search.shake(Size.largest()) } else { search.try_move() }
     fresh = Search.new(search.sequence, grouped, rules, tail, seed)
-    expect search.tallies == fresh.tallies and search.penalty == fresh.penalty
+    expect search.tallies == fresh.tallies and search.crowding == fresh.crowding
     expect search.suspects.has_all(fresh.suspects)
-    if not is_shake { expect search.penalty <= before }
+    if not is_shake { expect search.crowding <= before }
   }
 }
 
@@ -101,7 +101,7 @@ test "the steps cover the time that it takes to remember crowded windows" (
   var search = Search.new(given_sequence(grouped), grouped, rules, [], seed)
   expect search.steps >= windows_per_insert * search.suspects.size
   for _ in 0..30 {
-    if search.penalty == 0 { break }
+    if search.crowding == 0 { break }
     move = search.pick_move() else panic("without ranges, there's always a move")
     search.find_touched(move)
     (steps, suspects) = (search.steps, search.suspects.size)
@@ -150,7 +150,7 @@ test "no move takes an item out of its places, even in a shake" (
   grouped = group(items, rules, places(items.size, ranges))
   var search = Search.new(given_sequence(grouped), grouped, rules, [], seed)
   for round in 1..=60 {
-    if search.penalty == 0 { break }
+    if search.crowding == 0 { break }
     if round % 3 == 0 { search.shake(search.steps + 1_000) } else { search.try_move() }
     expect keeps_ranges(search.sequence, grouped)
   }
@@ -177,13 +177,13 @@ test "smoothing keeps the bookkeeping, and adds neither crowding nor unevenness"
   shares = Pace.new(grouped, rules, items.size).shares
   var search = Search.new(given_sequence(grouped), grouped, rules, tail, seed)
   for _ in 0..30 {
-    before = search.penalty
+    before = search.crowding
     uneven = unevenness(search.sequence, grouped, shares)
     gain = search.try_smoothing(shares)
     expect gain >= 0.0
       and (uneven - gain - unevenness(search.sequence, grouped, shares)).abs() < 1e-6
     fresh = Search.new(search.sequence, grouped, rules, tail, seed)
-    expect search.tallies == fresh.tallies and search.penalty <= before
+    expect search.tallies == fresh.tallies and search.crowding <= before
   }
 }
 

@@ -47,9 +47,9 @@ pub fn spread(
   // Setting up a search takes memory, and about a step, for each item and limit.
   set_up_steps = i128(paced.size) * limits.size
 
-  most_penalty = penalty_of(repaired.sequence, groups, limits, tail)
-  var start = paced, penalty = penalty_of(start, groups, limits, tail)
-  if penalty > most_penalty and repaired.steps + set_up_steps < max_steps {
+  most_crowding = crowding_of(repaired.sequence, groups, limits, tail)
+  var start = paced, crowding = crowding_of(start, groups, limits, tail)
+  if crowding > most_crowding and repaired.steps + set_up_steps < max_steps {
     // It doesn't go on once it's stuck, since there's a sequence to fall back on.
     var repairs = Search.new(start, groups, limits, tail, seed)
     spend(edit repairs.steps, repaired.steps)
@@ -58,15 +58,15 @@ pub fn spread(
     // it.
     repairs.stays_near = repairs.has_costly_moves()
     repairs.descend(max_steps)
-    (start, penalty) = (repairs.sequence, repairs.penalty)
+    (start, crowding) = (repairs.sequence, repairs.crowding)
   }
 
   // With narrow ranges, the usual sequence can be the more even one.
   is_ranged = has_ranges(groups, start.size)
   is_less_even =
     is_ranged and unevenness(start, groups, shares) > unevenness(repaired.sequence, groups, shares)
-  if penalty > most_penalty or (penalty == most_penalty and is_less_even) {
-    (start, penalty) = (repaired.sequence, most_penalty)
+  if crowding > most_crowding or (crowding == most_crowding and is_less_even) {
+    (start, crowding) = (repaired.sequence, most_crowding)
   }
 
   // So can the given one, if there are more different ranges than the course has marks.
@@ -74,7 +74,7 @@ pub fn spread(
     as_given = given_sequence(groups)
     is_better = keeps_ranges(as_given, groups)
       and unevenness(as_given, groups, shares) < unevenness(start, groups, shares)
-      and penalty_of(as_given, groups, limits, tail) <= penalty
+      and crowding_of(as_given, groups, limits, tail) <= crowding
     if is_better { start = as_given }
   }
 

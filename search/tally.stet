@@ -16,10 +16,10 @@ pub data Move { kind: MoveKind, first: Size, last: Size } where first < last
 
 // The sum, over windows, of the square of how far each is over its limit. Squaring makes one badly
 // crowded window cost more than several that are slightly over.
-pub type Penalty = i128
+pub type Crowding = i128
 
-const max_window_penalty: Penalty = i128(max_places) * max_places
-pub const max_penalty: Penalty = max_window_penalty * max_places
+const max_window_crowding: Crowding = i128(max_places) * max_places
+pub const max_crowding: Crowding = max_window_crowding * max_places
 
 // The line is the last `lead` items of the tail and then the batch, so every window reaches the
 // batch. `running[end]` counts the trait in its first `end` items. A window is known by where it
@@ -29,11 +29,11 @@ pub type Tally {
   lead: Size,
   running: List<u32>,
   pub readonly width: Size,
-  pub readonly penalty: Penalty,
+  pub readonly crowding: Crowding,
 } where lead < width < running.size <= max_places + 1
   claim are_running_counts(@running) and @running[@lead] <= @at_most
-  claim @penalty == penalties(@running, @width, @at_most).sum()
-  claim 0 <= @penalty <= max_penalty
+  claim @crowding == crowdings(@running, @width, @at_most).sum()
+  claim 0 <= @crowding <= max_crowding
 
 // `has_trait` has an entry for each place of the batch, which can't be empty.
 pub fn Tally.new(limit: Limit, tail: [Traits], has_trait: [Bool]) -> Tally {
@@ -43,7 +43,7 @@ pub fn Tally.new(limit: Limit, tail: [Traits], has_trait: [Bool]) -> Tally {
   lead = tail.last_items(limit.in_any - 1)
 
   // No order can mend what the tail is over by. Forgetting its oldest extra items leaves the batch
-  // just as little room, and lets the penalty reach 0 so that the search can stop.
+  // just as little room, and lets the crowding reach 0 so that the search can stop.
   extra = max(lead.count(item => item.has(limit.name)) - limit.at_most, 0)
   var running: List<u32> = [0], seen = 0
 
@@ -65,15 +65,15 @@ pub fn Tally.new(limit: Limit, tail: [Traits], has_trait: [Bool]) -> Tally {
   }
 
   width = min(limit.in_any, lead.size + has_trait.size)
-  var penalty: Penalty = 0
+  var crowding: Crowding = 0
   for start in 0..running.size - width {
-    invariant penalty == penalties(running, width, limit.at_most)[..start].sum()
-    invariant 0 <= penalty <= start * max_window_penalty
+    invariant crowding == crowdings(running, width, limit.at_most)[..start].sum()
+    invariant 0 <= crowding <= start * max_window_crowding
 
-    penalty += penalty_of(Int(running[start + width]) - running[start], limit.at_most)
+    crowding += window_crowding(Int(running[start + width]) - running[start], limit.at_most)
   }
 
-  Tally { at_most: limit.at_most, lead: lead.size, running, width, penalty }
+  Tally { at_most: limit.at_most, lead: lead.size, running, width, crowding }
 }
 
 pub fn Tally.batch_size(self) -> Size { @running.size - 1 - @lead }
@@ -111,7 +111,7 @@ pub fn Tally.is_touched_by(self, move: Move) -> Bool {
 }
 
 // The windows that hold just the first of a move's two places, and those that hold just the last.
-// No others change the penalty, since the windows inside a reversal only trade counts.
+// No others change the crowding, since the windows inside a reversal only trade counts.
 pub fn Tally.edges(self, move: Move) -> (Starts, Starts) {
   (from, to) = @span(move)
   (
@@ -132,33 +132,33 @@ pub fn Tally.mirrored(self, move: Move) -> Starts {
 // The windows that start in `from..to`, which may be none.
 pub data Starts { from: Int, to: Int }
 
-// What a move would add to the penalty.
-pub fn Tally.change(self, move: Move) -> Penalty {
-  spec before = penalties(@running, @width, @at_most)
-  spec after = penalties(@moved(move), @width, @at_most)
+// What a move would add to the crowding.
+pub fn Tally.change(self, move: Move) -> Crowding {
+  spec before = crowdings(@running, @width, @at_most)
+  spec after = crowdings(@moved(move), @width, @at_most)
 
   require move.last < @batch_size()
-  claim @penalty + result == after.sum()
-  claim 0 <= @penalty + result <= max_penalty
+  claim @crowding + result == after.sum()
+  claim 0 <= @crowding + result <= max_crowding
 
   (left, right) = @edges(move)
-  var change: Penalty = 0
+  var change: Crowding = 0
   for start in left.from..left.to {
     invariant change == part_sum(after, left.from, start) - part_sum(before, left.from, start)
-    invariant change.abs() <= (start - left.from) * max_window_penalty
+    invariant change.abs() <= (start - left.from) * max_window_crowding
 
     count = @running_after(move, start + @width) - @running[start]
-    change += penalty_of(count, @at_most) - penalty_of(@count(start), @at_most)
+    change += window_crowding(count, @at_most) - window_crowding(@count(start), @at_most)
   }
 
   spec on_left = change
   for start in right.from..right.to {
     invariant change - on_left
       == part_sum(after, right.from, start) - part_sum(before, right.from, start)
-    invariant change.abs() <= max_penalty + (start - right.from) * max_window_penalty
+    invariant change.abs() <= max_crowding + (start - right.from) * max_window_crowding
 
     count = @running[start + @width] - @running_after(move, start)
-    change += penalty_of(count, @at_most) - penalty_of(@count(start), @at_most)
+    change += window_crowding(count, @at_most) - window_crowding(@count(start), @at_most)
   }
 
   proof only_edges_change(self, move)
@@ -216,7 +216,7 @@ pub fn Tally.apply(edit self, move: Move) {
   }
 
   prove every end in 0..moved.size { @running[end] == moved[end] }
-  @penalty += change
+  @crowding += change
 }
 
 // Updates a stretch's running counts for a swap of its first and last items.
@@ -264,7 +264,7 @@ inline fn Tally.count_between(self, from: Int, to: Int) -> Int {
   Int(@running[to]) - @running[from]
 }
 
-fn penalty_of(count: Int, at_most: Size) -> Penalty {
+fn window_crowding(count: Int, at_most: Size) -> Crowding {
   claim result == squared_excess(count, at_most)
 
   excess = max(count, at_most) - at_most
@@ -287,8 +287,8 @@ pub spec fn Tally.is_over(self, start: Int) -> Bool {
   0 <= start < @running.size - @width and @running[start + @width] - @running[start] > @at_most
 }
 
-pub proof fn penalty_means_crowding(tally: Tally) {
-  claim (tally.penalty > 0) == any start in 0..tally.window_count() { tally.is_over(start) }
+pub proof fn crowding_is_in_a_window(tally: Tally) {
+  claim (tally.crowding > 0) == any start in 0..tally.window_count() { tally.is_over(start) }
 }
 
 // Whether a move can change a window's count.
@@ -310,8 +310,8 @@ spec fn are_steps(counts: [u32]) -> Bool {
   }
 }
 
-// Each window's penalty, worked out afresh.
-spec fn penalties(running: [u32], width: Int, at_most: Int) -> [Int] {
+// Each window's crowding, worked out afresh.
+spec fn crowdings(running: [u32], width: Int, at_most: Int) -> [Int] {
   require 0 <= width <= running.size
 
   range_list(0, running.size - width)
@@ -320,7 +320,7 @@ spec fn penalties(running: [u32], width: Int, at_most: Int) -> [Int] {
 
 spec fn squared_excess(count: Int, at_most: Int) -> Int {
   claim result >= 0 and (result > 0) == (count > at_most)
-  claim if count <= max_places and at_most >= 0 { result <= max_window_penalty }
+  claim if count <= max_places and at_most >= 0 { result <= max_window_crowding }
 
   if count > at_most { (count - at_most) * (count - at_most) } else { 0 }
 }

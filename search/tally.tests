@@ -3,14 +3,14 @@ fn tally_of(at_most: Size, in_any: Size, tail: [Bool], batch: [Bool]) -> Tally {
   Tally.new(Limit { name: "a", at_most, in_any }, tail_items, batch)
 }
 
-test "the penalty adds up the squares of how far each window is over" {
-  expect tally_of(1, 3, [], [true, true, true, false, false]).penalty == 4 + 1
-  expect tally_of(1, 3, [true], [true, false, false]).penalty == 1
+test "the crowding adds up the squares of how far each window is over" {
+  expect tally_of(1, 3, [], [true, true, true, false, false]).crowding == 4 + 1
+  expect tally_of(1, 3, [true], [true, false, false]).crowding == 1
 }
 
 test "the batch pays only for what it adds to a crowded tail" {
-  expect tally_of(1, 3, [true, true], [false, false, true]).penalty == 0
-  expect tally_of(1, 3, [true, true], [false, true, false]).penalty == 1
+  expect tally_of(1, 3, [true, true], [false, false, true]).crowding == 0
+  expect tally_of(1, 3, [true, true], [false, true, false]).crowding == 1
 }
 
 type Small = Int where 0 <= it <= 8
@@ -28,11 +28,11 @@ test "moves leave the counts that a fresh tally has" (
     (a, b) = (Int(one) % batch.size, Int(other) % batch.size)
     if a == b { continue }
     move = Move { kind, first: min(a, b), last: max(a, b) }
-    predicted = tally.penalty + tally.change(move)
+    predicted = tally.crowding + tally.change(move)
     if tally.is_touched_by(move) { tally.apply(move) }
     move.apply_to(edit batch)
     expect tally == tally_of(at_most, in_any, tail, batch)
-    expect tally.penalty == predicted
+    expect tally.crowding == predicted
   }
 }
 

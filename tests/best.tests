@@ -8,19 +8,19 @@ import ./helpers {
 }
 
 // The sum of the squares of what the batch puts each window over by.
-fn penalty(violations: [Violation], tail: [Traits]) -> Int {
+fn crowding(violations: [Violation], tail: [Traits]) -> Int {
   violations.sum(window => {
     from_tail = tail.last_items(max(-window.start, 0)).count(item => item.has(window.limit.name))
     (window.count - max(window.limit.at_most, from_tail)).pow(2)
   })
 }
 
-fn least_penalty(edit items: [Traits], fixed: Size, limits: [Limit], tail: [Traits]) -> Int {
-  if fixed == items.size { return penalty(plain_violations(items, limits, tail), tail) }
+fn least_crowding(edit items: [Traits], fixed: Size, limits: [Limit], tail: [Traits]) -> Int {
+  if fixed == items.size { return crowding(plain_violations(items, limits, tail), tail) }
   var least = Int.max_value()
   for at in fixed..items.size {
     items.swap(fixed, at)
-    least = min(least, least_penalty(edit items, fixed + 1, limits, tail))
+    least = min(least, least_crowding(edit items, fixed + 1, limits, tail))
     items.swap(fixed, at)
   }
 
@@ -30,7 +30,7 @@ fn least_penalty(edit items: [Traits], fixed: Size, limits: [Limit], tail: [Trai
 fn expect_best(take items: List<Traits>, limits: [Limit], tail: [Traits]) {
   plan = arrange_anyway(items, limits, tail, Options { max_steps: 500_000 })
   var reordered = items
-  expect penalty(plan.violations, tail) == least_penalty(edit reordered, 0, limits, tail)
+  expect crowding(plan.violations, tail) == least_crowding(edit reordered, 0, limits, tail)
 }
 
 test "a small batch gets the best order" (
@@ -61,8 +61,8 @@ test "it gets out of an order that no swap or reversal improves" {
 test "where the tail alone has put a window over, only what the batch adds counts" {
   (items, tail) = (batch("b b a"), batch("- b a a"))
   limits = [limit("a", 1, 5), limit("b", 1, 5)]
-  expect penalty(plain_violations(items, limits, tail), tail) == 7
-  expect penalty(arrange_anyway(items, limits, tail).violations, tail) == 5
+  expect crowding(plain_violations(items, limits, tail), tail) == 7
+  expect crowding(arrange_anyway(items, limits, tail).violations, tail) == 5
   expect_best(items, limits, tail)
 }
 
@@ -82,12 +82,12 @@ test "a plan is never worse than the given order, however short the search" (
   earlier = arrange_anyway(unplanned, limits, tail, Options { max_steps: 20_000 })
   for items in [unplanned, earlier.order.map(item => unplanned[item])] {
     plan = arrange_anyway(items, limits, tail, Options { seed, max_steps })
-    expect penalty(plan.violations, tail) <= penalty(plain_violations(items, limits, tail), tail)
+    expect crowding(plan.violations, tail) <= crowding(plain_violations(items, limits, tail), tail)
   }
 }
 
 // Tries each order that starts with `order[..fixed]` and keeps the ranges.
-fn least_penalty_within(
+fn least_crowding_within(
   edit order: [Size],
   fixed: Size,
   ranges: [Range],
@@ -98,7 +98,7 @@ fn least_penalty_within(
   for at in fixed..order.size {
     if not permits(ranges, order[at], fixed) { continue }
     order.swap(fixed, at)
-    least = min(least, least_penalty_within(edit order, fixed + 1, ranges, weigh))
+    least = min(least, least_crowding_within(edit order, fixed + 1, ranges, weigh))
     order.swap(fixed, at)
   }
 
@@ -115,11 +115,11 @@ test "a small batch gets the best order that keeps its ranges" (
   ranges = ranges_of(promises.first_items(6), items.size)
   plan = arrange_anyway_within(items, limits, ranges, tail, Options { max_steps: 500_000 })
   var order: List<Size> = [0, 1, 2, 3, 4, 5]
-  least = least_penalty_within(edit order, 0, ranges, tried => {
-    penalty(plain_violations(tried.map(item => items[item]), limits, tail), tail)
+  least = least_crowding_within(edit order, 0, ranges, tried => {
+    crowding(plain_violations(tried.map(item => items[item]), limits, tail), tail)
   })
 
-  expect penalty(plan.violations, tail) == least
+  expect crowding(plan.violations, tail) == least
 }
 
 test "a plan is never worse than a given order that keeps the ranges" (
@@ -139,7 +139,7 @@ test "a plan is never worse than a given order that keeps the ranges" (
   expect keeps(List<Size>.filled_by(items.size, item => item), ranges)
 
   plan = arrange_anyway_within(items, limits, ranges, tail, Options { seed, max_steps })
-  expect penalty(plan.violations, tail) <= penalty(earlier.violations, tail)
+  expect crowding(plan.violations, tail) <= crowding(earlier.violations, tail)
 }
 
 test "a plan is never more crowded for being spread evenly" (
@@ -156,5 +156,5 @@ test "a plan is never more crowded for being spread evenly" (
   plain = arrange_anyway_within(items, limits, ranges, tail, options)
   spread =
     arrange_anyway_within(items, limits, ranges, tail, Options { ..options, spread_evenly: true })
-  expect penalty(spread.violations, tail) <= penalty(plain.violations, tail)
+  expect crowding(spread.violations, tail) <= crowding(plain.violations, tail)
 }

@@ -1,4 +1,4 @@
-// Why a tally's penalty can be kept up by looking only at a move's edges.
+// Why a tally's crowding can be kept up by looking only at a move's edges.
 
 part of tally
 
@@ -12,8 +12,8 @@ proof fn moved_counts_run(tally: Tally, move: Move) {
 }
 
 proof fn only_edges_change(tally: Tally, move: Move) {
-  spec before = penalties(tally.running, tally.width, tally.at_most)
-  spec after = penalties(tally.moved(move), tally.width, tally.at_most)
+  spec before = crowdings(tally.running, tally.width, tally.at_most)
+  spec after = crowdings(tally.moved(move), tally.width, tally.at_most)
   spec left = tally.edges(move).0
   spec right = tally.edges(move).1
 
@@ -24,7 +24,7 @@ proof fn only_edges_change(tally: Tally, move: Move) {
       - part_sum(before, left.from, left.to)
       + part_sum(after, right.from, right.to)
       - part_sum(before, right.from, right.to)
-  claim 0 <= after.sum() <= max_penalty
+  claim 0 <= after.sum() <= max_crowding
 
   (a, b, c, d) = (left.from, max(left.to, 0), min(right.from, before.size), right.to)
   prove 0 <= a <= b <= c <= d <= before.size
@@ -42,8 +42,8 @@ proof fn only_edges_change(tally: Tally, move: Move) {
   prove after[b..c].sum() == before[b..c].sum()
   sum_in_five(before, a, b, c, d)
   sum_in_five(after, a, b, c, d)
-  prove every penalty in after { 0 <= penalty <= max_window_penalty }
-  sum_bounds(after, penalty => penalty, 0, max_window_penalty)
+  prove every crowding in after { 0 <= crowding <= max_window_crowding }
+  sum_bounds(after, crowding => crowding, 0, max_window_crowding)
 }
 
 proof fn sum_in_five(numbers: [Int], a: Int, b: Int, c: Int, d: Int) {
