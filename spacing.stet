@@ -355,7 +355,7 @@ fn search(
   pace = Pace.new(grouped, binding, items.size)
   paced = greedy.first_sequence(grouped, binding, tail, pace)
   sequence =
-    repair.spread(paced, repaired, grouped, binding, tail, pace.shares, options.seed, max_steps)
+    repair.spread(paced, repaired, grouped, binding, tail, pace.targets, options.seed, max_steps)
   groups.order_of(sequence, grouped, items.size)
 }
 

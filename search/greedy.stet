@@ -38,7 +38,7 @@ pub fn first_sequence(
   proved require tail.size + size <= max_places, limits.size <= max_limits
   proved require can_be_placed(groups, size)
   proved require if pace is some(kept) {
-    kept.shares.size == limits.size and kept.kinds.size == groups.size
+    kept.targets.size == limits.size and kept.families.size == groups.size
   }
 
   claim is_sequence_of(result, groups) and is_in_place(result, groups)
@@ -71,7 +71,7 @@ pub fn first_sequence(
   prove unplaced.sum() == size and every count in unplaced { count >= 0 }
   batch_size = unplaced.sum()
   is_ranged = has_ranges(groups, batch_size)
-  var kinds_left = if pace is some(kept) { copy kept.kind_sizes } else { List<F64>() }
+  var families_left = if pace is some(kept) { copy kept.family_sizes } else { List<F64>() }
   proof starts_on_time(unplaced, groups, size)
   for place in 0..batch_size {
     invariant progress.size == limits.size, scores.size == limits.size, unplaced.size == groups.size
@@ -84,7 +84,7 @@ pub fn first_sequence(
     invariant is_rising(open), open.all(group => group < groups.size)
     invariant every at, count in unplaced { count >= 0 and open.has(at) == (count > 0) }
     invariant every one in progress { one.is_within(tail.size + place) }
-    invariant if pace is some(kept) { kinds_left.size == kept.kind_sizes.size }
+    invariant if pace is some(kept) { families_left.size == kept.family_sizes.size }
     invariant is_in_place(sequence, groups), is_on_time(unplaced, groups, place)
 
     for limit in 0..limits.size {
@@ -106,7 +106,7 @@ pub fn first_sequence(
       }
 
       choices = candidates(place, open, unplaced, groups)
-      extras = choices.map(at => kept.group_pull(at, groups[at].places, kinds_left, place, leg))
+      extras = choices.map(at => kept.group_pull(at, groups[at].places, families_left, place, leg))
       best_of(choices, groups, scores, _ => 1.0, extras)
     } else if is_ranged {
       // Going by tightness alone would use up the demanding items that could wait, and leave those
@@ -130,7 +130,7 @@ pub fn first_sequence(
       progress[limit].add(place)
     }
 
-    if pace is some(kept) { kinds_left[kept.kinds[group]] -= 1.0 }
+    if pace is some(kept) { families_left[kept.families[group]] -= 1.0 }
     unplaced[group] -= 1
     if unplaced[group] == 0 { close(edit open, group) }
   }

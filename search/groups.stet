@@ -32,26 +32,26 @@ pub fn group(items: [Traits], limits: [Limit], allowed: [Stretch]) -> List<Group
     limits_by_name.get_or_insert(limit.name, []).push(at)
   }
 
-  var members_by_kind = Map<(List<Size>, Stretch), List<Size>>()
+  var members_by_key = Map<(List<Size>, Stretch), List<Size>>()
   for at, item in items {
-    invariant members_by_kind.values().sum(members => members.size) == at
-    invariant every key, members in members_by_kind {
+    invariant members_by_key.values().sum(members => members.size) == at
+    invariant every key, members in members_by_key {
       are_limits(key.0, limits.size)
         and are_members(members, items.size)
         and key.1.last < items.size
     }
 
-    invariant every key, members in members_by_kind {
+    invariant every key, members in members_by_key {
       every member in members { allowed[member] == key.1 }
     }
 
     invariant every other: Size {
-      members_by_kind.entry_list().sum(entry => entry.value.count_of(other)) == Int(other < at)
+      members_by_key.entry_list().sum(entry => entry.value.count_of(other)) == Int(other < at)
     }
 
     invariant every first: Int {
       every last: Int {
-        members_by_kind.entry_list()
+        members_by_key.entry_list()
             .sum(entry => if is_within(entry.key.1, first, last) { entry.value.size } else { 0 })
           == booked(allowed[..at], first, last)
       }
@@ -66,11 +66,10 @@ pub fn group(items: [Traits], limits: [Limit], allowed: [Stretch]) -> List<Group
 
     applying.sort()
     applying.dedup()
-    members_by_kind.get_or_insert((applying, allowed[at]), []).push(at)
+    members_by_key.get_or_insert((applying, allowed[at]), []).push(at)
   }
 
-  var groups =
-    members_by_kind.map((key, members) => Group { limits: key.0, places: key.1, members })
+  var groups = members_by_key.map((key, members) => Group { limits: key.0, places: key.1, members })
   groups.sort_by_int(group => group.places.last)
   groups
 }

@@ -11,105 +11,107 @@ import ./groups { Group, are_limits }
 pub type Rate = F64
 
 // The traits alone would keep pace on the items that are easy to place, and leave the others to
-// crowd the end. So each kind of item is held loosely to a pace of its own, and an item's traits
+// crowd the end. So each family of items is held loosely to a pace of its own, and an item's traits
 // may each run a little ahead, the more so the more it has. These were tuned on tight lines of
 // cars.
-const kind_weight = 0.3
+const family_weight = 0.3
 const lead_per_trait = 0.15
 const most_lead = 2.0
 
-// A kind that ran past its count for the course's next mark would take places from items that are
+// A family that ran past its count for the course's next mark would take places from items that are
 // due by then. It loses this much pull, times the square of the excess, so that rounding a fraction
 // of an item up costs little.
 const overrun_weight = 1.5
 
 // The course is too coarse for narrow ranges, so an item gains up to this much as it comes due.
-const most_urgency = 2.0
+const most_due_bonus = 2.0
 
 // A rare trait's items have ideal places that are far apart. Each of an item's rare traits pulls it
 // toward one, and many together would bunch the items there. So they share one trait's weight.
 const most_rare_rate = 0.1
 
-// A trait's rate, and how much the square of its gap from that counts.
-pub data Share { rate: Rate, weight: F64 }
+// The rate that a trait should keep, and how much the square of its gap from its share counts.
+pub data Target { rate: Rate, weight: F64 }
 
-// Groups are of one kind if they have the same traits to spread. They then pull alike, and so the
+// Groups are in one family if they have the same traits to spread. They then pull alike, and so the
 // one that's due first goes first.
 //
-// `shares` has an entry for each limit, and `head_starts` and `kinds` for each group. The course
-// has a track for each limit, then for each kind, and last for all the items.
+// `targets` has an entry for each limit, and `head_starts` and `families` for each group. The
+// course has a track for each limit, then for each family, and last for all the items.
 pub type Pace {
   batch_size: Size,
-  pub readonly shares: List<Share?>,
+  pub readonly targets: List<Target?>,
   head_starts: List<F64>,
-  pub readonly kinds: List<Size>,
-  pub readonly kind_sizes: List<F64>,
+  pub readonly families: List<Size>,
+  pub readonly family_sizes: List<F64>,
   pub readonly course: Course,
 }
-  claim @head_starts.size == @kinds.size and @kinds.all(kind => kind < @kind_sizes.size)
-  claim @course.track_count == @shares.size + @kind_sizes.size + 1
+  claim @head_starts.size == @families.size and @families.all(family => family < @family_sizes.size)
+  claim @course.track_count == @targets.size + @family_sizes.size + 1
 
 pub fn Pace.new(groups: [Group], limits: [Limit], batch_size: Size) -> Pace {
   proved require every group in groups {
     are_limits(group.limits, limits.size) and group.places.last < batch_size
   }
 
-  claim result.shares.size == limits.size and result.kinds.size == groups.size
+  claim result.targets.size == limits.size and result.families.size == groups.size
 
-  shares = shares_of(groups, limits, batch_size)
-  traits_of = traits_to_spread(groups, shares)
-  head_starts = traits_of.map(traits => head_start(traits, shares))
-  (kinds, kind_sizes) = kinds_of(groups, traits_of)
+  targets = targets_of(groups, limits, batch_size)
+  traits_of = traits_to_spread(groups, targets)
+  head_starts = traits_of.map(traits => head_start(traits, targets))
+  (families, family_sizes) = families_of(groups, traits_of)
 
-  var tracks = shares.map(share => Track { rate: share?.rate else 0.0, weight: share?.weight })
-  tracks.append(kind_sizes.map(size => Track { rate: size / F64(batch_size), weight: none }))
+  var tracks = targets.map(target => Track { rate: target?.rate else 0.0, weight: target?.weight })
+  tracks.append(family_sizes.map(size => Track { rate: size / F64(batch_size), weight: none }))
   tracks.push(Track { rate: 1.0, weight: 1.0 })
 
   var tracks_of = List<List<Size>>()
   for at, traits in traits_of {
-    tracks_of.push(traits + [shares.size + kinds[at], tracks.size - 1])
+    tracks_of.push(traits + [family_track(families[at], targets), tracks.size - 1])
   }
 
   course = Course.new(groups, tracks_of, tracks, batch_size)
-  Pace { batch_size, shares, head_starts, kinds, kind_sizes, course }
+  Pace { batch_size, targets, head_starts, families, family_sizes, course }
 }
 
-// For each group, its limits that have a share.
-fn traits_to_spread(groups: [Group], shares: [Share?]) -> List<List<Size>> {
-  proved require every group in groups { are_limits(group.limits, shares.size) }
-  claim result.size == groups.size and are_tracks(result, shares.size)
+fn family_track(family: Size, targets: [Target?]) -> Int { targets.size + family }
 
-  groups.map(group => group.limits.filter(limit => shares[limit] is not none))
+// For each group, its limits that have a target.
+fn traits_to_spread(groups: [Group], targets: [Target?]) -> List<List<Size>> {
+  proved require every group in groups { are_limits(group.limits, targets.size) }
+  claim result.size == groups.size and are_tracks(result, targets.size)
+
+  groups.map(group => group.limits.filter(limit => targets[limit] is not none))
 }
 
-fn head_start(traits: [Size], shares: [Share?]) -> F64 {
-  proved require every limit in traits { limit < shares.size }
+fn head_start(traits: [Size], targets: [Target?]) -> F64 {
+  proved require every limit in traits { limit < targets.size }
 
-  count = traits.sum(limit => shares[limit]?.weight else 0.0)
+  count = traits.sum(limit => targets[limit]?.weight else 0.0)
   count * min(count * lead_per_trait, most_lead)
 }
 
-// Returns each group's kind, and how many items each kind has.
-fn kinds_of(groups: [Group], traits_of: [List<Size>]) -> (List<Size>, List<F64>) {
+// Returns each group's family, and how many items each family has.
+fn families_of(groups: [Group], traits_of: [List<Size>]) -> (List<Size>, List<F64>) {
   proved require traits_of.size == groups.size
-  claim result.0.size == groups.size and result.0.all(kind => kind < result.1.size)
+  claim result.0.size == groups.size and result.0.all(family => family < result.1.size)
 
-  var kind_by_traits = Map<List<Size>, Size>(), kinds = List<Size>(), sizes = List<F64>()
+  var family_by_traits = Map<List<Size>, Size>(), families = List<Size>(), sizes = List<F64>()
   for at, group in groups {
-    invariant every _, kind in kind_by_traits { kind < sizes.size }
+    invariant every _, family in family_by_traits { family < sizes.size }
 
-    kind = kind_by_traits.get_or_insert(traits_of[at], sizes.size)
-    if kind == sizes.size { sizes.push(0.0) }
-    sizes[kind] += F64(group.members.size)
-    kinds.push(kind)
+    family = family_by_traits.get_or_insert(traits_of[at], sizes.size)
+    if family == sizes.size { sizes.push(0.0) }
+    sizes[family] += F64(group.members.size)
+    families.push(family)
   }
 
-  (kinds, sizes)
+  (families, sizes)
 }
 
-// Only the first of a trait's limits has its share, so that it matters no more for having several.
+// Only the first of a trait's limits has its target, so that it matters no more for having several.
 // A trait that only one item has gets none, since it drifts by less than 1 wherever that goes.
-fn shares_of(groups: [Group], limits: [Limit], batch_size: Size) -> List<Share?> {
+fn targets_of(groups: [Group], limits: [Limit], batch_size: Size) -> List<Target?> {
   proved require every group in groups { are_limits(group.limits, limits.size) }
   claim result.size == limits.size
 
@@ -135,40 +137,48 @@ fn shares_of(groups: [Group], limits: [Limit], batch_size: Size) -> List<Share?>
   }
 
   List.filled_by(limits.size, limit => {
-    rates[limit].map(rate => Share { rate, weight: 1.0 / (1.0 + others[limit] / counts[limit]) })
+    rates[limit].map(rate => Target { rate, weight: 1.0 / (1.0 + others[limit] / counts[limit]) })
   })
 }
 
 // How much nearer its course a limit's trait would be for taking this place, as half the fall in
 // the square of the gap. `left` of its items are yet to be placed.
 pub fn Pace.trait_pull(self, limit: Size, left: Int, place: Size, leg: Leg) -> F64 {
-  require limit < @shares.size
+  require limit < @targets.size
   proved require leg.has_tracks(@course.track_count)
 
-  share = @shares[limit] else return 0.0
-  share.weight * (@lag(share.rate, F64(left), place + 1) + leg.gap(limit) - 0.5)
+  target = @targets[limit] else return 0.0
+  target.weight * (@lag(target.rate, F64(left), place + 1) + leg.gap(limit) - 0.5)
 }
 
-// What a group adds to the pull of its traits. `kinds_left` counts each kind's unplaced items.
+// What a group adds to the pull of its traits. `families_left` counts each family's unplaced items.
 pub fn Pace.group_pull(
   self,
   group: Size,
   places: Stretch,
-  kinds_left: [F64],
+  families_left: [F64],
   place: Size,
   leg: Leg,
 ) -> F64 {
-  require group < @kinds.size
-  proved require kinds_left.size == @kind_sizes.size, leg.has_tracks(@course.track_count)
+  require group < @families.size
+  proved require families_left.size == @family_sizes.size, leg.has_tracks(@course.track_count)
 
-  kind = @kinds[group]
-  (rate, left, track) =
-    (@kind_sizes[kind] / F64(@batch_size), kinds_left[kind], @shares.size + kind)
+  family = @families[group]
+  (rate, left, track) = (
+    @family_sizes[family] / F64(@batch_size),
+    families_left[family],
+    family_track(family, @targets),
+  )
   lag = @lag(rate, left, place + 1) + leg.gap(track)
   overrun = max(1.0 - @lag(rate, left, leg.end) - leg.gaps_at_end[track], 0.0)
   is_due_early = places.last < @batch_size - 1
-  urgency = if is_due_early { most_urgency / (1.0 + F64(places.last - place) / 2.0) } else { 0.0 }
-  @head_starts[group] + kind_weight * lag - overrun_weight * overrun * overrun + urgency
+  due_bonus = if is_due_early {
+    most_due_bonus / (1.0 + F64(places.last - place) / 2.0)
+  } else {
+    0.0
+  }
+
+  @head_starts[group] + family_weight * lag - overrun_weight * overrun * overrun + due_bonus
 }
 
 // How far a count would be behind its share of the places before `end`, if it took no more of them.
@@ -179,14 +189,14 @@ fn Pace.lag(self, rate: Rate, left: F64, end: Int) -> F64 {
 // The sum, over traits and places, of the weighted square of the gap between a trait's count and
 // its share. This leaves out a part that's the same for every order, and so has only to look at how
 // far each of a trait's items is from its ideal place.
-pub fn unevenness(sequence: [Size], groups: [Group], shares: [Share?]) -> F64 {
+pub fn unevenness(sequence: [Size], groups: [Group], targets: [Target?]) -> F64 {
   proved require every group in sequence { group < groups.size }
-  proved require every group in groups { are_limits(group.limits, shares.size) }
+  proved require every group in groups { are_limits(group.limits, targets.size) }
 
-  var counts = List.filled(shares.size, 0.0), total = 0.0
+  var counts = List.filled(targets.size, 0.0), total = 0.0
   for place, group in sequence {
     for limit in groups[group].limits {
-      Share { rate, weight } = shares[limit] else continue
+      Target { rate, weight } = targets[limit] else continue
       ideal = (counts[limit] + 0.5) / rate - 0.5
       total += weight * rate * (F64(place) - ideal).powi(2)
       counts[limit] += 1.0

@@ -15,11 +15,11 @@ import ./groups {
   is_sequence_of, keeps_ranges,
 }
 import ./leeway { Leeway }
-import ./pace { Share, unevenness }
+import ./pace { Target, unevenness }
 import ./sizes { max_limits, max_places }
 import ./tally { Move, MoveKind, Crowding, Starts, Tally, max_crowding, crowding_is_in_a_window }
 
-const swap_share = 0.4
+const swap_chance = 0.4
 
 // A move is far if it goes further than this.
 const near = 64
@@ -340,7 +340,7 @@ fn Search.move_from(edit self, start: Size) -> Move? {
 
   // Each pin may leave something to mend, and a few costly moves would use up the steps for that.
   is_costly = @has_costly_moves() and (other - place).abs() > near
-  kind: MoveKind = if is_costly or @rng.chance(swap_share) { :swap } else { :reversal }
+  kind: MoveKind = if is_costly or @rng.chance(swap_chance) { :swap } else { :reversal }
   Move { kind, first: min(place, other), last: max(place, other) }
 }
 

@@ -174,14 +174,14 @@ test "smoothing keeps the bookkeeping, and adds neither crowding nor unevenness"
   // The plain items make room for far moves.
   items = (picks + [3]).map(model => models[model]) + List.filled(each(1, 100), models[0])
   (grouped, tail) = (free_groups(items, rules), tail_picks.map(model => models[model]))
-  shares = Pace.new(grouped, rules, items.size).shares
+  targets = Pace.new(grouped, rules, items.size).targets
   var search = Search.new(given_sequence(grouped), grouped, rules, tail, seed)
   for _ in 0..30 {
     before = search.crowding
-    uneven = unevenness(search.sequence, grouped, shares)
-    gain = search.try_smoothing(shares)
+    uneven = unevenness(search.sequence, grouped, targets)
+    gain = search.try_smoothing(targets)
     expect gain >= 0.0
-      and (uneven - gain - unevenness(search.sequence, grouped, shares)).abs() < 1e-6
+      and (uneven - gain - unevenness(search.sequence, grouped, targets)).abs() < 1e-6
     fresh = Search.new(search.sequence, grouped, rules, tail, seed)
     expect search.tallies == fresh.tallies and search.crowding <= before
   }
@@ -190,17 +190,17 @@ test "smoothing keeps the bookkeeping, and adds neither crowding nor unevenness"
 test "weighing a move's evening is charged for its work" {
   grouped = free_groups(List.filled(3, models[3]) + List.filled(797, models[0]), rules)
   var search = Search.new(given_sequence(grouped), grouped, rules, [], 0)
-  shares = Pace.new(grouped, rules, 800).shares
+  targets = Pace.new(grouped, rules, 800).targets
   (kind, charge) = each((MoveKind.swap, 2 + 50), (MoveKind.reversal, 2 * 400))
   move = Move { kind, first: 2, last: 402 }
   search.find_touched(move)
 
   search.steps = 0
-  _ = search.evening(move, shares)
+  _ = search.evening(move, targets)
   expect search.steps == 2 * charge  // Each trait.
 
   search.steps = 0
-  _ = search.sampled_evening(move, shares)
+  _ = search.sampled_evening(move, targets)
   expect search.steps == 4 * (2 + 2 * 2)  // Drawing each place, and each trait there.
 }
 
@@ -208,6 +208,6 @@ test "smoothing uses all its steps while it gains, and at most one move more" (m
   grouped = free_groups(List.filled(5, models[1]) + List.filled(15, models[0]), rules)
   var search = Search.new(given_sequence(grouped), grouped, rules, [], 0)
   search.steps = 0
-  search.smooth(Pace.new(grouped, rules, 20).shares, max_steps)
+  search.smooth(Pace.new(grouped, rules, 20).targets, max_steps)
   expect max_steps <= search.steps < max_steps + 200
 }

@@ -28,14 +28,14 @@ pub fn spread(
   groups: [Group],
   limits: [Limit],
   tail: [Traits],
-  shares: [Share?],
+  targets: [Target?],
   seed: Int,
   max_steps: Size,
 ) -> List<Size> {
   proved require can_search(paced, groups, limits, tail), is_in_place(paced, groups)
   proved require can_search(repaired.sequence, groups, limits, tail)
   proved require is_in_place(repaired.sequence, groups)
-  proved require shares.size == limits.size
+  proved require targets.size == limits.size
   claim is_sequence_of(result, groups) and is_in_place(result, groups)
   claim before Search.try_smoothing(search, _) { search.steps < max_steps / 4 }
   claim before Search.pick_move(_) {
@@ -63,8 +63,8 @@ pub fn spread(
 
   // With narrow ranges, the usual sequence can be the more even one.
   is_ranged = has_ranges(groups, start.size)
-  is_less_even =
-    is_ranged and unevenness(start, groups, shares) > unevenness(repaired.sequence, groups, shares)
+  is_less_even = is_ranged
+    and unevenness(start, groups, targets) > unevenness(repaired.sequence, groups, targets)
   if crowding > most_crowding or (crowding == most_crowding and is_less_even) {
     (start, crowding) = (repaired.sequence, most_crowding)
   }
@@ -73,7 +73,7 @@ pub fn spread(
   if is_ranged {
     as_given = given_sequence(groups)
     is_better = keeps_ranges(as_given, groups)
-      and unevenness(as_given, groups, shares) < unevenness(start, groups, shares)
+      and unevenness(as_given, groups, targets) < unevenness(start, groups, targets)
       and crowding_of(as_given, groups, limits, tail) <= crowding
     if is_better { start = as_given }
   }
@@ -81,13 +81,13 @@ pub fn spread(
   smoothing_steps = max_steps / smoothing_divisor
   if set_up_steps >= smoothing_steps { return start }
   var search = Search.new(start, groups, limits, tail, seed)
-  search.smooth(shares, smoothing_steps)
+  search.smooth(targets, smoothing_steps)
   search.sequence
 }
 
 // Tries moves until a round gains next to nothing, or it has used `max_steps`.
-fn Search.smooth(edit self, shares: [Share?], max_steps: Size) {
-  proved require shares.size == @tallies.size
+fn Search.smooth(edit self, targets: [Target?], max_steps: Size) {
+  proved require targets.size == @tallies.size
   claim before Search.try_smoothing(search, _) { search.steps < max_steps }
 
   size = @sequence.size
@@ -97,7 +97,7 @@ fn Search.smooth(edit self, shares: [Share?], max_steps: Size) {
     var gain = 0.0
     for _ in 0..moves_per_round + round_moves_per_item * size {
       if @steps >= max_steps { return }
-      gain += @try_smoothing(shares)
+      gain += @try_smoothing(targets)
     }
 
     if gain < least_gain_per_item * F64(size) { return }
@@ -105,9 +105,9 @@ fn Search.smooth(edit self, shares: [Share?], max_steps: Size) {
 }
 
 // Returns what it took off the traits' unevenness.
-fn Search.try_smoothing(edit self, shares: [Share?]) -> F64 {
+fn Search.try_smoothing(edit self, targets: [Target?]) -> F64 {
   require @steps < Size.largest()
-  proved require shares.size == @tallies.size
+  proved require targets.size == @tallies.size
   claim @steps >= old @steps + steps_per_pick
 
   @steps += steps_per_pick
@@ -115,18 +115,18 @@ fn Search.try_smoothing(edit self, shares: [Share?]) -> F64 {
   is_far = move.last - move.first > near
   if is_far { move.kind = :swap }
   @find_touched(move)
-  if is_far and @sampled_evening(move, shares) <= 0.0 { return 0.0 }
+  if is_far and @sampled_evening(move, targets) <= 0.0 { return 0.0 }
   if not @is_no_worse(move) { return 0.0 }
 
-  gain = @evening(move, shares)
+  gain = @evening(move, targets)
   if gain < 0.0 or not @is_allowed(move) { return 0.0 }
   @apply(move)
   gain
 }
 
-fn Search.evening(edit self, move: Move, shares: [Share?]) -> F64 {
+fn Search.evening(edit self, move: Move, targets: [Target?]) -> F64 {
   require move.last < @sequence.size
-  proved require shares.size == @tallies.size
+  proved require targets.size == @tallies.size
   claim @steps >= old @steps
 
   distance = move.last - move.first
@@ -137,17 +137,17 @@ fn Search.evening(edit self, move: Move, shares: [Share?]) -> F64 {
 
   var gain = 0.0
   for limit in @touched {
-    share = shares[limit] else continue
+    target = targets[limit] else continue
     spend(edit @steps, steps)
-    gain += share.weight * @tallies[limit].evening(move, share.rate)
+    gain += target.weight * @tallies[limit].evening(move, target.rate)
   }
 
   gain
 }
 
-fn Search.sampled_evening(edit self, move: Move, shares: [Share?]) -> F64 {
+fn Search.sampled_evening(edit self, move: Move, targets: [Target?]) -> F64 {
   require move.last < @sequence.size
-  proved require shares.size == @tallies.size
+  proved require targets.size == @tallies.size
   claim @steps >= old @steps
 
   var gain = 0.0
@@ -155,8 +155,8 @@ fn Search.sampled_evening(edit self, move: Move, shares: [Share?]) -> F64 {
     place = move.first + @rng.below(move.last - move.first)
     spend(edit @steps, steps_per_gap * (1 + @touched.size))
     for limit in @touched {
-      share = shares[limit] else continue
-      gain += share.weight * @tallies[limit].evening_at(place, move, share.rate)
+      target = targets[limit] else continue
+      gain += target.weight * @tallies[limit].evening_at(place, move, target.rate)
     }
   }
 
