@@ -345,17 +345,17 @@ fn search(
   in_batch = words.trait_names(items)
   binding = limits.filter(limit => limit.at_most < limit.in_any and in_batch.has(limit.name))
   grouped = groups.group(items, binding, places)
-  first = greedy.first_sequence(grouped, binding, tail)
+  first = greedy.by_tightness(grouped, binding, tail)
   max_steps = options.max_steps else default_steps(items.size, binding.size)
   repaired = repair.repair(first, grouped, binding, tail, options.seed, max_steps)
   if not options.spread_evenly {
     return groups.order_of(repaired.sequence, grouped, items.size)
   }
 
-  pace = Pace.new(grouped, binding, items.size)
-  paced = greedy.first_sequence(grouped, binding, tail, pace)
+  targets = pace.targets_of(grouped, binding, items.size)
+  paced = greedy.by_pace(grouped, binding, tail, Pace.new(grouped, targets, items.size))
   sequence =
-    repair.spread(paced, repaired, grouped, binding, tail, pace.targets, options.seed, max_steps)
+    repair.spread(paced, repaired, grouped, binding, tail, targets, options.seed, max_steps)
   groups.order_of(sequence, grouped, items.size)
 }
 

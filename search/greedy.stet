@@ -6,7 +6,6 @@ part proofs/greedy
 
 must not panic
 
-import ../allowed { Stretch }
 import ../booking { is_within }
 import ../limits { Limit, Traits }
 import ./groups {
@@ -25,23 +24,109 @@ type Progress { limit: Limit, recent: Deque<Int>, left: Int }
 // is wanted.
 type Score { excess: Int = 0, pull: F64 = 0.0 }
 
-// Returns the group for each place. With a `pace`, it goes by that and not by tightness.
-pub fn first_sequence(
+// A `sequence` of groups that will fill `size` places. `unplaced` counts the items that each group
+// has left, and `open` lists the groups that have any. `progress` and `scores` have an entry for
+// each limit.
+type Pass {
   groups: [Group],
-  limits: [Limit],
-  tail: [Traits],
-  pace: Pace? = none,
-) -> List<Size> {
-  spec size = item_count(groups)
+  size: Size,
+  sequence: List<Size>,
+  unplaced: List<Int>,
+  open: List<Size>,
+  progress: List<Progress>,
+  scores: List<Score>,
+}
+  // Every index that's stored is in range, and every total has room.
+  claim are_groups(@groups, @size, @progress.size) and @size <= max_places
+  claim @scores.size == @progress.size and @progress.size <= max_limits
+  claim every score in @scores { 0 <= score.excess <= max_places }
+  claim every one in @progress { one.is_within(max_places - @size + @sequence.size) }
 
-  proved require are_groups(groups, size, limits.size)
-  proved require tail.size + size <= max_places, limits.size <= max_limits
-  proved require can_be_placed(groups, size)
-  proved require if pace is some(kept) {
-    kept.targets.size == limits.size and kept.families.size == groups.size
+  // Each item is either in the sequence or counted as unplaced.
+  claim @unplaced.size == @groups.size and @sequence.size + @unplaced.sum() == @size
+  claim every at, group in @groups { @sequence.count_of(at) + @unplaced[at] == group.members.size }
+  claim is_rising(@open) and @open.all(group => group < @groups.size)
+  claim every at, count in @unplaced { count >= 0 and @open.has(at) == (count > 0) }
+
+  // The items so far are in places that they're allowed, and the others still can be.
+  claim is_in_place(@sequence, @groups)
+  claim can_be_placed(@groups, @size) and is_on_time(@unplaced, @groups, @sequence.size)
+
+// Returns the group for each place, with the tightest traits first.
+pub fn by_tightness(groups: [Group], limits: [Limit], tail: [Traits]) -> List<Size> {
+  proved require can_start(groups, limits, tail)
+  claim is_sequence_of(result, groups) and is_in_place(result, groups)
+
+  var pass = Pass.new(groups, limits, tail)
+  is_ranged = has_ranges(groups, pass.size)
+  for place in 0..pass.size {
+    invariant pass.sequence.size == place
+
+    pass.add(if is_ranged { pass.tightest_for_its_time() } else { pass.tightest() })
   }
 
+  pass.sequence
+}
+
+// Returns the group for each place, with the traits that are furthest behind their pace first.
+pub fn by_pace(groups: [Group], limits: [Limit], tail: [Traits], take pace: Pace) -> List<Size> {
+  proved require can_start(groups, limits, tail), pace.is_for(groups.size, limits.size)
   claim is_sequence_of(result, groups) and is_in_place(result, groups)
+
+  var pass = Pass.new(groups, limits, tail)
+  for place in 0..pass.size {
+    invariant pass.sequence.size == place
+
+    group = pass.furthest_behind(pace)
+    pass.add(group)
+    pace.add(group)
+  }
+
+  pass.sequence
+}
+
+// Without ranges, any open group may go next.
+fn Pass.tightest(edit self) -> Size {
+  proved require @sequence.size < @size, are_free(@groups, @size)
+  claim @may_add(result)
+
+  proof any_may_go_next(@unplaced, @groups, @sequence.size, @size)
+  @score_limits((_, progress) => progress.places_needed())
+  @best_of(@open, (_, pull) => pull)
+}
+
+// Going by tightness alone would use up the demanding items that could wait, and leave those that
+// can't to come due together. So a group's pull is divided among the places that it has left.
+fn Pass.tightest_for_its_time(edit self) -> Size {
+  proved require @sequence.size < @size
+  claim @may_add(result)
+
+  place = @sequence.size
+  @score_limits((_, progress) => progress.places_needed())
+  @best_of(@candidates(), (group, pull) => {
+    urgency = 1.0 / (F64(@groups[group].places.last) - F64(place) + 1.0)
+    pull * urgency
+  })
+}
+
+fn Pass.furthest_behind(edit self, pace: Pace) -> Size {
+  proved require @sequence.size < @size, pace.is_for(@groups.size, @progress.size)
+  claim @may_add(result)
+
+  place = @sequence.size
+  leg = pace.leg_at(place)
+  @score_limits((limit, progress) => pace.trait_pull(limit, progress.left, place, leg))
+  @best_of(@candidates(), (group, pull) => {
+    pull + pace.group_pull(group, @groups[group].places, place, leg)
+  })
+}
+
+fn Pass.new(groups: [Group], limits: [Limit], tail: [Traits]) -> Pass {
+  spec size = item_count(groups)
+
+  proved require can_start(groups, limits, tail)
+  claim result.groups == groups and result.size == size and result.sequence.is_empty()
+  claim result.progress.size == limits.size
 
   var progress = limits.map(limit => Progress.new(limit, tail))
   for at, group in groups {
@@ -65,77 +150,39 @@ pub fn first_sequence(
     }
   }
 
-  var unplaced = groups.map(group => group.members.size)
-  var open = List<Size>.filled_by(groups.size, group => group)
-  var sequence = List<Size>(), scores = List.filled(limits.size, Score {})
+  unplaced: List<Int> = groups.map(group => group.members.size)
   prove unplaced.sum() == size and every count in unplaced { count >= 0 }
-  batch_size = unplaced.sum()
-  is_ranged = has_ranges(groups, batch_size)
-  var families_left = if pace is some(kept) { copy kept.family_sizes } else { List<F64>() }
   proof starts_on_time(unplaced, groups, size)
-  for place in 0..batch_size {
-    invariant progress.size == limits.size, scores.size == limits.size, unplaced.size == groups.size
-    invariant sequence.size == place, sequence.all(group => group < groups.size)
-    invariant unplaced.sum() == size - place
-    invariant every at, group in groups {
-      sequence.count_of(at) + unplaced[at] == group.members.size
-    }
+  Pass {
+    groups,
+    size: unplaced.sum(),
+    sequence: [],
+    unplaced,
+    open: List<Size>.filled_by(groups.size, group => group),
+    progress,
+    scores: List.filled(limits.size, Score {}),
+  }
+}
 
-    invariant is_rising(open), open.all(group => group < groups.size)
-    invariant every at, count in unplaced { count >= 0 and open.has(at) == (count > 0) }
-    invariant every one in progress { one.is_within(tail.size + place) }
-    invariant if pace is some(kept) { families_left.size == kept.family_sizes.size }
-    invariant is_in_place(sequence, groups), is_on_time(unplaced, groups, place)
+// Gives the next place to one of a group's items.
+fn Pass.add(edit self, group: Size) {
+  proved require @sequence.size < @size, @may_add(group)
+  claim @sequence.size == old @sequence.size + 1 and @progress.size == old @progress.size
 
-    for limit in 0..limits.size {
-      invariant progress.size == limits.size, scores.size == limits.size
-      invariant every one in progress { one.is_within(tail.size + place) }
-      invariant every at in 0..limit { 0 <= scores[at].excess <= max_places }
+  place = @sequence.size
+  spec counted = max_places - @size + place
+  proof stays_on_time(@unplaced, @groups, place, group)
+  for done, limit in @groups[group].limits {
+    invariant @progress.size == old @progress.size
+    invariant every one in @progress { one.is_within(counted + 1) }
+    invariant every later in @groups[group].limits[done..] { @progress[later].is_within(counted) }
 
-      scores[limit] = progress[limit].score_at(place)
-    }
-
-    prove any count in unplaced { count > 0 }
-    group = if pace is some(kept) {
-      leg = kept.course.leg_at(place)
-      for limit in 0..limits.size {
-        invariant scores.size == limits.size
-        invariant every score in scores { 0 <= score.excess <= max_places }
-
-        scores[limit].pull = kept.trait_pull(limit, progress[limit].left, place, leg)
-      }
-
-      choices = candidates(place, open, unplaced, groups)
-      extras = choices.map(at => kept.group_pull(at, groups[at].places, families_left, place, leg))
-      best_of(choices, groups, scores, _ => 1.0, extras)
-    } else if is_ranged {
-      // Going by tightness alone would use up the demanding items that could wait, and leave those
-      // that can't to come due together.
-      choices = candidates(place, open, unplaced, groups)
-      best_of(choices, groups, scores, places => 1.0 / (F64(places.last) - F64(place) + 1.0))
-    } else {
-      proof any_may_go_next(unplaced, groups, place, size)
-      best_of(open, groups, scores, _ => 1.0)
-    }
-
-    proof stays_on_time(unplaced, groups, place, group)
-    sequence.push(group)
-    for done, limit in groups[group].limits {
-      invariant progress.size == limits.size
-      invariant every one in progress { one.is_within(tail.size + place + 1) }
-      invariant every later in groups[group].limits[done..] {
-        progress[later].is_within(tail.size + place)
-      }
-
-      progress[limit].add(place)
-    }
-
-    if pace is some(kept) { families_left[kept.families[group]] -= 1.0 }
-    unplaced[group] -= 1
-    if unplaced[group] == 0 { close(edit open, group) }
+    @progress[limit].add(place)
   }
 
-  sequence
+  @sequence.push(group)
+  @unplaced[group] -= 1
+  if @unplaced[group] == 0 { close(edit @open, group) }
 }
 
 fn close(edit open: List<Size>, group: Size) {
@@ -148,66 +195,65 @@ fn close(edit open: List<Size>, group: Size) {
   _ = open.remove(open.partition_point(other => other < group))
 }
 
-// The open groups that are allowed this place, and would leave a place for every other item.
-// Without ranges, that's all of them.
-fn candidates(place: Size, open: [Size], unplaced: [Int], groups: [Group]) -> List<Size> {
-  spec size = place + unplaced.sum()
+// The open groups that are allowed the next place, and would leave a place for every other item.
+fn Pass.candidates(self) -> List<Size> {
+  proved require @sequence.size < @size
+  claim result.size > 0 and every group in result { @may_add(group) }
 
-  proved require can_be_placed(groups, size), is_on_time(unplaced, groups, place)
-  proved require unplaced.size == groups.size, is_rising(open), open.size > 0, size <= max_places
-  proved require open.all(group => group < groups.size)
-  proved require every at, count in unplaced { count >= 0 and open.has(at) == (count > 0) }
-  claim result.size > 0 and every group in result { may_go_next(unplaced, groups, place, group) }
-
+  place = @sequence.size
   var found = List<Size>(), due = 0
   spec var next = 0
-  for at, group in open {
-    invariant next == if at == 0 { 0 } else { open[at - 1] + 1 }
-    invariant due == unplaced[..next].sum(), has_slack(unplaced, groups, place, next)
-    invariant found.size > 0 or none_has_started(unplaced, groups, place, next)
+  prove any count in @unplaced { count > 0 }
+  for at, group in @open {
+    invariant next == if at == 0 { 0 } else { @open[at - 1] + 1 }
+    invariant due == @unplaced[..next].sum(), has_slack(@unplaced, @groups, place, next)
+    invariant found.size > 0 or none_has_started(@unplaced, @groups, place, next)
 
-    proof skips_none(unplaced, next, group)
-    proof waiting_leaves_slack(unplaced, groups, place, group, size)
+    proof skips_none(@unplaced, next, group)
+    proof waiting_leaves_slack(@unplaced, @groups, place, group, @size)
     spec next = group + 1
-    places = groups[group].places
+    places = @groups[group].places
     if places.first <= place { found.push(group) }
 
     // If the items so far need every place up to their last, no later group can have this one.
-    due += unplaced[group]
+    due += @unplaced[group]
     if place + due > places.last { return found }
   }
 
-  proof last_has_no_slack(unplaced, groups, place, open[open.size - 1], size)
+  proof last_has_no_slack(@unplaced, @groups, place, @open[@open.size - 1], @size)
   found
 }
 
-// A group's pull is scaled by the `urgency` of its places, and then its entry in `extras` is added.
-// The first of equal groups wins.
-fn best_of(
-  choices: [Size],
-  groups: [Group],
-  scores: [Score],
-  urgency: fn(Stretch) -> F64,
-  extras: [F64] = [],
-) -> Size {
-  proved require extras.is_empty() or extras.size == choices.size
-  proved require choices.all(group => group < groups.size)
-  proved require every group in groups { are_limits(group.limits, scores.size) }
-  proved require scores.size <= max_limits,
-    every score in scores { 0 <= score.excess <= max_places }
+// Scores each limit's trait for the next place.
+inline fn Pass.score_limits(edit self, pull_of: fn(Size, Progress) -> F64) {
+  proved require @sequence.size < @size
+
+  place = @sequence.size
+  for limit in 0..@progress.size {
+    invariant @progress.size == old @progress.size, @scores.size == @progress.size
+    invariant every one in @progress { one.is_within(max_places - @size + place) }
+    invariant every score in @scores { 0 <= score.excess <= max_places }
+
+    excess = @progress[limit].excess_at(place)
+    @scores[limit] = Score { excess, pull: pull_of(limit, @progress[limit]) }
+  }
+}
+
+// `pull_of` is given a group and the sum of its traits' pulls. The first of equal groups wins.
+inline fn Pass.best_of(self, choices: [Size], pull_of: fn(Size, F64) -> F64) -> Size {
+  proved require choices.all(group => group < @groups.size)
   claim choices.is_empty() or choices.has(result)
 
   var choice: Size = 0, best = Score {}
   for at, group in choices {
     var score = Score {}
-    proof few_limits_apply(groups[group].limits, scores.size)
-    for limit in groups[group].limits {
-      score.excess += scores[limit].excess
-      score.pull += scores[limit].pull
+    proof few_limits_apply(@groups[group].limits, @scores.size)
+    for limit in @groups[group].limits {
+      score.excess += @scores[limit].excess
+      score.pull += @scores[limit].pull
     }
 
-    score.pull *= urgency(groups[group].places)
-    if not extras.is_empty() { score.pull += extras[at] }
+    score.pull = pull_of(group, score.pull)
     if at == 0 or score.beats(best) { (choice, best) = (group, score) }
   }
 
@@ -231,15 +277,15 @@ fn Progress.new(limit: Limit, tail: [Traits]) -> Progress {
 }
 
 // Places have to be scored in rising order, since this forgets those that are out of reach.
-fn Progress.score_at(edit self, place: Size) -> Score {
+fn Progress.excess_at(edit self, place: Size) -> Int {
   claim @recent.size <= old @recent.size and @left == old @left
-  claim 0 <= result.excess <= @recent.size + 1
+  claim 0 <= result <= @recent.size + 1
 
   while @recent.first() is some(oldest) and oldest <= place - @limit.in_any {
     _ = @recent.pop_front()
   }
 
-  Score { excess: max(@recent.size + 1 - @limit.at_most, 0), pull: @places_needed() }
+  max(@recent.size + 1 - @limit.at_most, 0)
 }
 
 // Roughly how long a line the remaining items need. A trait that's banned gains nothing by going
@@ -253,6 +299,20 @@ fn Progress.add(edit self, place: Size) {
 
   @recent.push_back(place)
   @left -= 1
+}
+
+// The claims above are written in these terms, which are never compiled.
+
+spec fn Pass.may_add(self, group: Int) -> Bool {
+  may_go_next(@unplaced, @groups, @sequence.size, group)
+}
+
+pub spec fn can_start(groups: [Group], limits: [Limit], tail: [Traits]) -> Bool {
+  size = item_count(groups)
+  are_groups(groups, size, limits.size)
+    and can_be_placed(groups, size)
+    and tail.size + size <= max_places
+    and limits.size <= max_limits
 }
 
 // It has counted no more than `places` items.

@@ -10,17 +10,17 @@ const rules = [
 const items: List<Traits> = [[], ["a"], ["a"], ["a"], ["b"], ["b"]]
 
 test "the tightest trait goes first, and again as soon as it may" {
-  expect first_sequence(group(items, rules, anywhere(6)), rules, []) == [2, 1, 1, 0, 2, 1]
+  expect by_tightness(group(items, rules, anywhere(6)), rules, []) == [2, 1, 1, 0, 2, 1]
 }
 
 test "a trait waits until the tail is out of reach" {
-  expect first_sequence(group(items, rules, anywhere(6)), rules, [["b"], [], ["a"]])
+  expect by_tightness(group(items, rules, anywhere(6)), rules, [["b"], [], ["a"]])
     == [1, 2, 1, 1, 0, 2]
 }
 
 fn first_order(ranges: [Range]) -> List<Size> {
   grouped = group(items, rules, places(items.size, ranges))
-  order_of(first_sequence(grouped, rules, []), grouped, items.size)
+  order_of(by_tightness(grouped, rules, []), grouped, items.size)
 }
 
 test "an item waits for its first place" {

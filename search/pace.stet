@@ -36,27 +36,29 @@ pub data Target { rate: Rate, weight: F64 }
 // Groups are in one family if they have the same traits to spread. They then pull alike, and so the
 // one that's due first goes first.
 //
-// `targets` has an entry for each limit, and `head_starts` and `families` for each group. The
-// course has a track for each limit, then for each family, and last for all the items.
+// `targets` has an entry for each limit, and `head_starts` and `families` for each group.
+// `families_left` counts each family's items that are yet to be placed. The course has a track for
+// each limit, then for each family, and last for all the items.
 pub type Pace {
   batch_size: Size,
-  pub readonly targets: List<Target?>,
+  targets: [Target?],
   head_starts: List<F64>,
-  pub readonly families: List<Size>,
-  pub readonly family_sizes: List<F64>,
-  pub readonly course: Course,
+  families: List<Size>,
+  family_sizes: List<F64>,
+  families_left: List<F64>,
+  course: Course,
 }
   claim @head_starts.size == @families.size and @families.all(family => family < @family_sizes.size)
+  claim @families_left.size == @family_sizes.size
   claim @course.track_count == @targets.size + @family_sizes.size + 1
 
-pub fn Pace.new(groups: [Group], limits: [Limit], batch_size: Size) -> Pace {
+pub fn Pace.new(groups: [Group], targets: [Target?], batch_size: Size) -> Pace {
   proved require every group in groups {
-    are_limits(group.limits, limits.size) and group.places.last < batch_size
+    are_limits(group.limits, targets.size) and group.places.last < batch_size
   }
 
-  claim result.targets.size == limits.size and result.families.size == groups.size
+  claim result.is_for(groups.size, targets.size)
 
-  targets = targets_of(groups, limits, batch_size)
   traits_of = traits_to_spread(groups, targets)
   head_starts = traits_of.map(traits => head_start(traits, targets))
   (families, family_sizes) = families_of(groups, traits_of)
@@ -71,7 +73,15 @@ pub fn Pace.new(groups: [Group], limits: [Limit], batch_size: Size) -> Pace {
   }
 
   course = Course.new(groups, tracks_of, tracks, batch_size)
-  Pace { batch_size, targets, head_starts, families, family_sizes, course }
+  Pace {
+    batch_size,
+    targets,
+    head_starts,
+    families,
+    family_sizes,
+    families_left: family_sizes,
+    course,
+  }
 }
 
 fn family_track(family: Size, targets: [Target?]) -> Int { targets.size + family }
@@ -111,7 +121,7 @@ fn families_of(groups: [Group], traits_of: [List<Size>]) -> (List<Size>, List<F6
 
 // Only the first of a trait's limits has its target, so that it matters no more for having several.
 // A trait that only one item has gets none, since it drifts by less than 1 wherever that goes.
-fn targets_of(groups: [Group], limits: [Limit], batch_size: Size) -> List<Target?> {
+pub fn targets_of(groups: [Group], limits: [Limit], batch_size: Size) -> List<Target?> {
   proved require every group in groups { are_limits(group.limits, limits.size) }
   claim result.size == limits.size
 
@@ -141,34 +151,37 @@ fn targets_of(groups: [Group], limits: [Limit], batch_size: Size) -> List<Target
   })
 }
 
+pub fn Pace.leg_at(self, place: Size) -> Leg {
+  claim @has_leg(result)
+
+  @course.leg_at(place)
+}
+
+// Counts one of a group's items as placed.
+pub fn Pace.add(edit self, group: Size) {
+  require group < @families.size
+
+  @families_left[@families[group]] -= 1.0
+}
+
 // How much nearer its course a limit's trait would be for taking this place, as half the fall in
 // the square of the gap. `left` of its items are yet to be placed.
 pub fn Pace.trait_pull(self, limit: Size, left: Int, place: Size, leg: Leg) -> F64 {
   require limit < @targets.size
-  proved require leg.has_tracks(@course.track_count)
+  proved require @has_leg(leg)
 
   target = @targets[limit] else return 0.0
   target.weight * (@lag(target.rate, F64(left), place + 1) + leg.gap(limit) - 0.5)
 }
 
-// What a group adds to the pull of its traits. `families_left` counts each family's unplaced items.
-pub fn Pace.group_pull(
-  self,
-  group: Size,
-  places: Stretch,
-  families_left: [F64],
-  place: Size,
-  leg: Leg,
-) -> F64 {
+// What a group adds to the pull of its traits.
+pub fn Pace.group_pull(self, group: Size, places: Stretch, place: Size, leg: Leg) -> F64 {
   require group < @families.size
-  proved require families_left.size == @family_sizes.size, leg.has_tracks(@course.track_count)
+  proved require @has_leg(leg)
 
   family = @families[group]
-  (rate, left, track) = (
-    @family_sizes[family] / F64(@batch_size),
-    families_left[family],
-    family_track(family, @targets),
-  )
+  (rate, left) = (@family_sizes[family] / F64(@batch_size), @families_left[family])
+  track = family_track(family, @targets)
   lag = @lag(rate, left, place + 1) + leg.gap(track)
   overrun = max(1.0 - @lag(rate, left, leg.end) - leg.gaps_at_end[track], 0.0)
   is_due_early = places.last < @batch_size - 1
@@ -205,3 +218,11 @@ pub fn unevenness(sequence: [Size], groups: [Group], targets: [Target?]) -> F64 
 
   total
 }
+
+// The claims above are written in these terms, which are never compiled.
+
+pub spec fn Pace.is_for(self, group_count: Int, limit_count: Int) -> Bool {
+  @families.size == group_count and @targets.size == limit_count
+}
+
+pub spec fn Pace.has_leg(self, leg: Leg) -> Bool { leg.has_tracks(@course.track_count) }

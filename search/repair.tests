@@ -1,6 +1,6 @@
 import ../allowed { Range, anywhere, places }
 import ./groups { group }
-import ./pace { Pace }
+import ./pace { targets_of }
 
 type Model = Int where 0 <= it < 4
 
@@ -174,7 +174,7 @@ test "smoothing keeps the bookkeeping, and adds neither crowding nor unevenness"
   // The plain items make room for far moves.
   items = (picks + [3]).map(model => models[model]) + List.filled(each(1, 100), models[0])
   (grouped, tail) = (free_groups(items, rules), tail_picks.map(model => models[model]))
-  targets = Pace.new(grouped, rules, items.size).targets
+  targets = targets_of(grouped, rules, items.size)
   var search = Search.new(given_sequence(grouped), grouped, rules, tail, seed)
   for _ in 0..30 {
     before = search.crowding
@@ -190,7 +190,7 @@ test "smoothing keeps the bookkeeping, and adds neither crowding nor unevenness"
 test "weighing a move's evening is charged for its work" {
   grouped = free_groups(List.filled(3, models[3]) + List.filled(797, models[0]), rules)
   var search = Search.new(given_sequence(grouped), grouped, rules, [], 0)
-  targets = Pace.new(grouped, rules, 800).targets
+  targets = targets_of(grouped, rules, 800)
   (kind, charge) = each((MoveKind.swap, 2 + 50), (MoveKind.reversal, 2 * 400))
   move = Move { kind, first: 2, last: 402 }
   search.find_touched(move)
@@ -208,6 +208,6 @@ test "smoothing uses all its steps while it gains, and at most one move more" (m
   grouped = free_groups(List.filled(5, models[1]) + List.filled(15, models[0]), rules)
   var search = Search.new(given_sequence(grouped), grouped, rules, [], 0)
   search.steps = 0
-  search.smooth(Pace.new(grouped, rules, 20).targets, max_steps)
+  search.smooth(targets_of(grouped, rules, 20), max_steps)
   expect max_steps <= search.steps < max_steps + 200
 }
