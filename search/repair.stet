@@ -10,13 +10,14 @@ must not panic
 import random
 import ../allowed { Stretch }
 import ../limits { Limit, Traits }
+import ./crowding { can_search, crowding_of, forced_crowding, tallies_of }
 import ./groups {
-  Group, are_free, is_in_place, are_groups, few_limits_apply, given_sequence, has_ranges,
-  is_sequence_of, keeps_ranges,
+  Group, are_free, is_in_place, few_limits_apply, given_sequence, has_ranges, is_sequence_of,
+  keeps_ranges,
 }
 import ./leeway { Leeway }
 import ./pace { Target, unevenness }
-import ./sizes { max_limits, max_places }
+import ./sizes { max_limits }
 import ./tally { Move, MoveKind, Crowding, Starts, Tally, max_crowding, crowding_is_in_a_window }
 
 const swap_chance = 0.4
@@ -124,58 +125,6 @@ pub fn repair(
 
 fn has_choice(groups: [Group]) -> Bool { groups.count(group => not group.places.is_pin()) >= 2 }
 
-// The crowding of the pinned items alone, which the others can only add to.
-fn forced_crowding(sequence: [Size], groups: [Group], limits: [Limit], tail: [Traits]) -> Crowding {
-  proved require can_search(sequence, groups, limits, tail) and groups.size >= 2
-  claim result >= 0 and (result == 0 or groups.any(group => group.places.is_pin()))
-
-  if not groups.any(group => group.places.is_pin()) { return 0 }
-  only_pins =
-    groups.map(group => if group.places.is_pin() { group } else { Group { ..group, limits: [] } })
-  crowding_of(sequence, only_pins, limits, tail)
-}
-
-// Unlike a search, this holds only one limit's counts at a time.
-fn crowding_of(sequence: [Size], groups: [Group], limits: [Limit], tail: [Traits]) -> Crowding {
-  proved require can_search(sequence, groups, limits, tail) and groups.size >= 2
-  claim result >= 0
-
-  var crowding: Crowding = 0
-  for limit, places in places_by_limit(sequence, groups, limits.size) {
-    invariant 0 <= crowding <= limit * max_crowding
-
-    crowding += new_tally(limits[limit], tail, places, sequence.size).crowding
-  }
-
-  crowding
-}
-
-// For each limit, the places that have its trait.
-fn places_by_limit(sequence: [Size], groups: [Group], limit_count: Size) -> List<List<Size>> {
-  proved require are_groups(groups, sequence.size, limit_count), is_sequence_of(sequence, groups)
-  claim result.size == limit_count
-  claim result.all(places => places.all(place => place < sequence.size))
-
-  var places_with = List.filled(limit_count, List<Size>())
-  for place, group in sequence {
-    invariant places_with.all(places => places.all(other => other < sequence.size))
-
-    for limit in groups[group].limits { places_with[limit].push(place) }
-  }
-
-  places_with
-}
-
-fn new_tally(limit: Limit, tail: [Traits], places: [Size], batch_size: Size) -> Tally {
-  proved require 0 < batch_size <= max_places - tail.size, places.all(place => place < batch_size)
-  claim result.batch_size() == batch_size
-
-  var has_trait = List.filled(batch_size, false)
-  for place in places { has_trait[place] = true }
-
-  Tally.new(limit, tail, has_trait)
-}
-
 fn Search.run(edit self, max_steps: Size) -> List<Size> {
   proved require @steps >= 0
 
@@ -219,12 +168,7 @@ fn Search.new(
     few_limits_apply(group.limits, limits.size)
   }
 
-  places_with = places_by_limit(sequence, groups, limits.size)
-  tallies = List.filled_by(
-    limits.size,
-    limit => new_tally(limits[limit], tail, places_with[limit], sequence.size),
-  )
-
+  tallies = tallies_of(sequence, groups, limits, tail)
   var crowding: Crowding = 0, suspects = Set<Window>(), steps = 0
   for limit, tally in tallies {
     invariant 0 <= crowding <= limit * max_crowding
@@ -552,13 +496,6 @@ fn spend(edit steps: Int, work: Size) {
 }
 
 // The claims above are written in these terms, which are never compiled.
-
-pub spec fn can_search(sequence: [Size], groups: [Group], limits: [Limit], tail: [Traits]) -> Bool {
-  are_groups(groups, sequence.size, limits.size)
-    and is_sequence_of(sequence, groups)
-    and tail.size + sequence.size <= max_places
-    and limits.size <= max_limits
-}
 
 // Each item that the move shifts is allowed its new place.
 spec fn Search.keeps_places(self, move: Move) -> Bool {
