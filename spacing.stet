@@ -11,6 +11,7 @@ import ./booking
 import ./limits as words
 import ./recount
 import ./room
+import ./search/budget
 import ./search/greedy
 import ./search/groups
 import ./search/pace { Pace }
@@ -63,14 +64,6 @@ pub data Options {
   // limits. It never makes a plan more crowded, and may use a quarter of `max_steps` more.
   spread_evenly: Bool = false,
 }
-
-const default_steps_per_item = 1_000_000
-const most_usual_steps = 1_000_000_000
-
-// Setting up a search takes about a step for each item and limit. Spreading sets up a second one,
-// and each needs steps for its moves. More than this would have smoothing set up a third, in
-// batches where it could make few moves.
-const default_set_ups = 4
 
 // `order` has the position in `items` of the item that goes first, then of the second, and so on.
 // `violations` has the windows that are still over their limits, by limit and then by place.
@@ -311,29 +304,12 @@ fn search(
   proved require booking.can_place(places, items.size)
   claim groups.is_each_once(result, items.size)
   claim every place, item in result { places[item].first <= place <= places[item].last }
-  claim before repair.repair(max_steps: given) {
-    if options.max_steps is some(wanted) {
-      given == wanted
-    } else {
-      given <= most_default_steps(items, limits)
-    }
-  }
-
-  claim before repair.spread(max_steps: given) {
-    if options.max_steps is some(wanted) {
-      given == wanted
-    } else {
-      given <= most_default_steps(items, limits)
-    }
-  }
-
-  // By default, setting up leaves most of the steps for moves, and half even if it's done twice.
   claim before repair.repair(sequence: start, limits: followed, max_steps: given) {
-    options.max_steps is not none or given >= min(4 * start.size * followed.size, Size.largest())
+    is_right_budget(given, start.size * followed.size, items, limits, options)
   }
 
   claim before repair.spread(paced: start, limits: followed, max_steps: given) {
-    options.max_steps is not none or given >= min(4 * start.size * followed.size, Size.largest())
+    is_right_budget(given, start.size * followed.size, items, limits, options)
   }
 
   claim if not options.spread_evenly { repair.spread never called }
@@ -346,7 +322,7 @@ fn search(
   binding = limits.filter(limit => limit.at_most < limit.in_any and in_batch.has(limit.name))
   grouped = groups.group(items, binding, places)
   first = greedy.by_tightness(grouped, binding, tail)
-  max_steps = options.max_steps else default_steps(items.size, binding.size)
+  max_steps = options.max_steps else budget.default_steps(items.size, binding.size)
   repaired = repair.repair(first, grouped, binding, tail, options.seed, max_steps)
   if not options.spread_evenly {
     return groups.order_of(repaired.sequence, grouped, items.size)
@@ -357,13 +333,6 @@ fn search(
   sequence =
     repair.spread(paced, repaired, grouped, binding, tail, targets, options.seed, max_steps)
   groups.order_of(sequence, grouped, items.size)
-}
-
-fn default_steps(size: Size, limit_count: Size) -> Size {
-  proved require size <= max_places, limit_count <= max_limits
-
-  usual = min(size * default_steps_per_item, most_usual_steps)
-  max(usual, Int(min(i128(size) * limit_count * default_set_ups, Size.largest())))
 }
 
 fn too_large() -> never {
@@ -430,6 +399,22 @@ pub spec fn any_too_common(items: [Traits], limits: [Limit], tail: [Traits]) -> 
 pub spec fn may_move_again(items: [Traits], limits: [Limit], options: Options) -> Bool {
   20 * repair.Search.pick_move.calls.size
     < (options.max_steps else most_default_steps(items, limits))
+}
+
+// A `max_steps` that's set is kept. By default, a search that takes `set_up` steps to set up has
+// most of them left for moves, and half even if that's done twice.
+spec fn is_right_budget(
+  steps: Int,
+  set_up: Int,
+  items: [Traits],
+  limits: [Limit],
+  options: Options,
+) -> Bool {
+  if options.max_steps is some(wanted) {
+    steps == wanted
+  } else {
+    min(4 * set_up, Size.largest()) <= steps <= most_default_steps(items, limits)
+  }
 }
 
 pub spec fn most_default_steps(items: [Traits], limits: [Limit]) -> Int {

@@ -10,6 +10,7 @@ must not panic
 import random
 import ../allowed { Stretch }
 import ../limits { Limit, Traits }
+import ./budget { spend, steps_per_pair, steps_per_pick, steps_per_suspect }
 import ./crowding { can_search, crowding_of, forced_crowding, tallies_of }
 import ./groups {
   Group, are_free, is_in_place, few_limits_apply, given_sequence, has_ranges, is_sequence_of,
@@ -32,24 +33,6 @@ const many_limits = 1_000
 // it could take, without a gain.
 const patience = 16
 const moves_per_shake = 3
-
-// Choosing a move takes about as long as looking at this many windows.
-const steps_per_pick = 20
-
-// Ranges can put each item in a group of its own. Thousands of groups don't fit in the processor's
-// cache, so a move among them is charged up to this many more steps. With that, the steps for
-// 10,000 items take about as long with ranges as without.
-const most_lookup_steps = 100
-const groups_per_lookup_step = 100
-
-// Adding a window to a large set of suspects takes about as long as looking at this many.
-const steps_per_suspect = 8
-
-// Checking that two items may trade places takes about as long as looking at this many windows.
-const steps_per_pair = 1
-
-// Shifting counts is vectorized, so this many take as long as one window.
-const counts_per_step = 8
 
 type Window { limit: Size, start: Size }
 
@@ -272,9 +255,9 @@ fn Search.move_from(edit self, start: Size) -> Move? {
   var place = start
   if @leeway is some(leeway) {
     // Pinned groups only cost time when a culprit turns out to be one.
-    @steps += lookup_steps(min(leeway.movable_count(), @groups.size))
+    @steps += budget.lookup_steps(min(leeway.movable_count(), @groups.size))
     if @places_at(place).is_pin() {
-      @steps += lookup_steps(@groups.size)
+      @steps += budget.lookup_steps(@groups.size)
       place = leeway.pick_place(edit @rng)
     }
   }
@@ -289,8 +272,6 @@ fn Search.move_from(edit self, start: Size) -> Move? {
 }
 
 fn Search.has_costly_moves(self) -> Bool { @leeway is not none and @tallies.size > many_limits }
-
-fn lookup_steps(groups: Size) -> Size { min(groups / groups_per_lookup_step, most_lookup_steps) }
 
 fn Search.pick_place(edit self) -> Size {
   claim result < @sequence.size
@@ -411,7 +392,7 @@ fn Search.is_no_worse(edit self, move: Move) -> Bool {
     invariant -done * max_crowding <= unseen <= @touched.size * max_crowding
 
     tally = @tallies[limit]
-    spend(edit @steps, 2 * min(tally.width, move.last - move.first))
+    spend(edit @steps, budget.weighing_steps(move, tally.width))
     change += tally.change(move)
     unseen -= tally.crowding
     if change > unseen { return false }
@@ -425,7 +406,6 @@ fn Search.apply(edit self, move: Move) {
   proved require @keeps_places(move)
   claim @steps >= old @steps
 
-  distance = move.last - move.first
   for at in 0..@touched.size {
     invariant @steps >= old @steps
     invariant @tallies.size == old @tallies.size
@@ -437,7 +417,7 @@ fn Search.apply(edit self, move: Move) {
     proof sum_bounds(@tallies, tally => tally.crowding, 0, max_crowding)
     limit = @touched[at]
     edit tally = @tallies[limit]
-    spend(edit @steps, distance / counts_per_step)
+    spend(edit @steps, budget.shifting_steps(move))
     @crowding -= tally.crowding
     tally.apply(move)
     @crowding += tally.crowding
@@ -450,7 +430,7 @@ fn Search.apply(edit self, move: Move) {
   }
 
   // A long reversal takes time even if it touches no limit.
-  if move.kind is :reversal { spend(edit @steps, distance / counts_per_step) }
+  if move.kind is :reversal { spend(edit @steps, budget.shifting_steps(move)) }
   move.apply_to(edit @sequence)
 }
 
@@ -485,14 +465,6 @@ fn note_crowded(
       suspects.add(Window { limit, start })
     }
   }
-}
-
-// The count can stop at the largest Int, which is past any `max_steps`.
-fn spend(edit steps: Int, work: Size) {
-  claim steps >= old steps
-  claim steps == min(old steps + work, Int.max_value())
-
-  steps = steps.saturating_add(work)
 }
 
 // The claims above are written in these terms, which are never compiled.

@@ -3,10 +3,6 @@
 
 part of repair
 
-// Smoothing gets this part of `max_steps` on top of the repairs', which may have used them all.
-// More would take a day of 10,000 cars with ranges too near its ten seconds.
-const smoothing_divisor = 4
-
 // A round has this many moves, and more for each item. It's the last if it takes less than
 // `least_gain_per_item` off the traits' unevenness.
 const moves_per_round = 5_000
@@ -16,9 +12,6 @@ const least_gain_per_item = 0.002
 // Weighing a move takes time for each place between its ends. So a far one is always a swap, and is
 // dropped unless it helps at a sample of those places.
 const sample_size = 4
-
-// Weighing one trait's gap at one place takes about as long as looking at this many windows.
-const steps_per_gap = 2
 
 // Returns a sequence that's no more crowded than `repaired`. It repairs `paced` with the steps that
 // are left, starts from that if it's the better one, and then smooths it.
@@ -44,9 +37,7 @@ pub fn spread(
 
   if not has_choice(groups) { return repaired.sequence }
 
-  // Setting up a search takes memory, and about a step, for each item and limit.
-  set_up_steps = i128(paced.size) * limits.size
-
+  set_up_steps = budget.set_up_steps(paced.size, limits.size)
   most_crowding = crowding_of(repaired.sequence, groups, limits, tail)
   var start = paced, crowding = crowding_of(start, groups, limits, tail)
   if crowding > most_crowding and repaired.steps + set_up_steps < max_steps {
@@ -78,7 +69,7 @@ pub fn spread(
     if is_better { start = as_given }
   }
 
-  smoothing_steps = max_steps / smoothing_divisor
+  smoothing_steps = budget.smoothing_steps(max_steps)
   if set_up_steps >= smoothing_steps { return start }
   var search = Search.new(start, groups, limits, tail, seed)
   search.smooth(targets, smoothing_steps)
@@ -112,7 +103,7 @@ fn Search.try_smoothing(edit self, targets: [Target?]) -> F64 {
 
   @steps += steps_per_pick
   var move = @move_from(@pick_place()) else return 0.0
-  is_far = move.last - move.first > near
+  is_far = move.distance() > near
   if is_far { move.kind = :swap }
   @find_touched(move)
   if is_far and @sampled_evening(move, targets) <= 0.0 { return 0.0 }
@@ -129,12 +120,7 @@ fn Search.evening(edit self, move: Move, targets: [Target?]) -> F64 {
   proved require targets.size == @tallies.size
   claim @steps >= old @steps
 
-  distance = move.last - move.first
-  steps = match move.kind {
-    :swap => steps_per_gap + distance / counts_per_step
-    :reversal => steps_per_gap * distance
-  }
-
+  steps = budget.evening_steps(move)
   var gain = 0.0
   for limit in @touched {
     target = targets[limit] else continue
@@ -152,8 +138,8 @@ fn Search.sampled_evening(edit self, move: Move, targets: [Target?]) -> F64 {
 
   var gain = 0.0
   for _ in 0..sample_size {
-    place = move.first + @rng.below(move.last - move.first)
-    spend(edit @steps, steps_per_gap * (1 + @touched.size))
+    place = move.first + @rng.below(move.distance())
+    spend(edit @steps, budget.sampling_steps(@touched.size))
     for limit in @touched {
       target = targets[limit] else continue
       gain += target.weight * @tallies[limit].evening_at(place, move, target.rate)

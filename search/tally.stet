@@ -179,7 +179,7 @@ pub fn Tally.evening(self, move: Move, rate: Rate) -> F64 {
   // A swap shifts every count between its places alike, so only their mean matters.
   (from, to) = @span(move)
   shift = F64(@count_between(to - 1, to) - @count_between(from, from + 1))
-  distance = F64(move.last - move.first)
+  distance = F64(move.distance())
   mean_count =
     F64(@running[from + 1..to].sum(count => u64(count))) / distance - F64(@running[@lead])
   mean_share = rate * F64(move.first + move.last + 1) / 2.0
@@ -270,6 +270,8 @@ fn window_crowding(count: Int, at_most: Size) -> Crowding {
   excess = max(count, at_most) - at_most
   excess * excess
 }
+
+pub fn Move.distance(self) -> Size { @last - @first }
 
 pub fn Move.apply_to<T>(self, edit places: [T]) {
   require @last < places.size
