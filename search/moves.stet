@@ -4,8 +4,12 @@ part of repair
 
 const swap_chance = 0.4
 
-// A move is far if it goes further than this.
-const near = 64
+// A move is far if it goes further than this, which can rule out a reversal.
+const longest_near_move = 64
+
+// A short reach is one of this many powers of two, from 2 to 128 places. It limits where a partner
+// is looked for, and so a move with a short reach may still be far.
+const short_reaches = 7
 
 // With more limits than this, a far reversal takes as many steps as thousands of swaps.
 const many_limits = 1_000
@@ -42,12 +46,31 @@ fn Search.move_from(edit self, start: Size) -> Move? {
 
   other = try @pick_partner(place)
   if @leeway is not none and not @may_trade(place, other) { return none }
-
-  // Each pin may leave something to mend, and a few costly moves would use up the steps for that.
-  is_costly = @has_costly_moves() and (other - place).abs() > near
-  kind: MoveKind = if is_costly or @rng.chance(swap_chance) { :swap } else { :reversal }
-  Move { kind, first: min(place, other), last: max(place, other) }
+  Move {
+    kind: @pick_kind((other - place).abs()),
+    first: min(place, other),
+    last: max(place, other),
+  }
 }
+
+fn Search.pick_kind(edit self, distance: Int) -> MoveKind {
+  // Each pin may leave something to mend, and a few costly moves would use up the steps for that.
+  if is_far(distance) and @has_costly_moves() { return :swap }
+
+  // Smoothing weighs a reversal at each place between its ends. It draws even for a far move, since
+  // skipping a draw would change the plan that a seed gives.
+  if @rng.chance(swap_chance) or (is_far(distance) and @job is :smoothing) {
+    :swap
+  } else {
+    :reversal
+  }
+}
+
+fn is_far(distance: Int) -> Bool { distance > longest_near_move }
+
+// A long swap shifts every count between its ends. If moves are costly, smoothing would have few of
+// them to undo what that did to the paced sequence.
+fn Search.keeps_reach_short(self) -> Bool { @job is :paced_repairs and @has_costly_moves() }
 
 fn Search.has_costly_moves(self) -> Bool { @leeway is not none and @tallies.size > many_limits }
 
@@ -57,12 +80,17 @@ fn Search.pick_place(edit self) -> Size {
   if @leeway is some(leeway) { leeway.pick_place(edit @rng) } else { @rng.below(@sequence.size) }
 }
 
-// Picks another place, either anywhere or 2 to 128 places away at most.
+// Picks another place, either anywhere or within a short reach.
 fn Search.pick_partner(edit self, place: Size) -> Size? {
   require place < @sequence.size
   claim if result is some(other) { other < @sequence.size and other != place }
 
-  reach = if @rng.chance(0.5) and not @stays_near { @sequence.size } else { 2 << @rng.below(7) }
+  reach = if @rng.chance(0.5) and not @keeps_reach_short() {
+    @sequence.size
+  } else {
+    2 << @rng.below(short_reaches)
+  }
+
   if @leeway is some(leeway) {
     return leeway.pick_partner(place, @places_at(place), reach, edit @rng)
   }

@@ -175,7 +175,7 @@ test "smoothing keeps the bookkeeping, and adds neither crowding nor unevenness"
   items = (picks + [3]).map(model => models[model]) + List.filled(each(1, 100), models[0])
   (grouped, tail) = (free_groups(items, rules), tail_picks.map(model => models[model]))
   targets = targets_of(grouped, rules, items.size)
-  var search = Search.new(given_sequence(grouped), grouped, rules, tail, seed)
+  var search = Search.new(given_sequence(grouped), grouped, rules, tail, seed, :smoothing)
   for _ in 0..30 {
     before = search.crowding
     uneven = unevenness(search.sequence, grouped, targets)
@@ -189,7 +189,7 @@ test "smoothing keeps the bookkeeping, and adds neither crowding nor unevenness"
 
 test "weighing a move's evening is charged for its work" {
   grouped = free_groups(List.filled(3, models[3]) + List.filled(797, models[0]), rules)
-  var search = Search.new(given_sequence(grouped), grouped, rules, [], 0)
+  var search = Search.new(given_sequence(grouped), grouped, rules, [], 0, :smoothing)
   targets = targets_of(grouped, rules, 800)
   (kind, charge) = each((MoveKind.swap, 2 + 50), (MoveKind.reversal, 2 * 400))
   move = Move { kind, first: 2, last: 402 }
@@ -206,8 +206,16 @@ test "weighing a move's evening is charged for its work" {
 
 test "smoothing uses all its steps while it gains, and at most one move more" (max_steps: Steps) {
   grouped = free_groups(List.filled(5, models[1]) + List.filled(15, models[0]), rules)
-  var search = Search.new(given_sequence(grouped), grouped, rules, [], 0)
+  var search = Search.new(given_sequence(grouped), grouped, rules, [], 0, :smoothing)
   search.steps = 0
   search.smooth(targets_of(grouped, rules, 20), max_steps)
   expect max_steps <= search.steps < max_steps + 200
+}
+
+test "a far move is a swap in smoothing, and may be a reversal in repairs" {
+  (job, distance, may_reverse) =
+    each((Job.smoothing, 64, true), (Job.smoothing, 65, false), (Job.paced_repairs, 65, true))
+  grouped = free_groups([models[0], models[1]], rules)
+  var search = Search.new([0, 1], grouped, rules, [], 0, job)
+  expect List.filled_by(50, _ => search.pick_kind(distance)).has(:reversal) == may_reverse
 }

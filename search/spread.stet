@@ -9,8 +9,8 @@ const moves_per_round = 5_000
 const round_moves_per_item = 10
 const least_gain_per_item = 0.002
 
-// Weighing a move takes time for each place between its ends. So a far one is always a swap, and is
-// dropped unless it helps at a sample of those places.
+// Weighing a move takes time for each place between its ends. So a far one is dropped unless it
+// helps at a sample of those places.
 const sample_size = 4
 
 // Returns a sequence that's no more crowded than `repaired`. It repairs `paced` with the steps that
@@ -42,13 +42,8 @@ pub fn spread(
   var start = paced, crowding = crowding_of(start, groups, limits, tail)
   if crowding > most_crowding and repaired.steps + set_up_steps < max_steps {
     // It doesn't go on once it's stuck, since there's a sequence to fall back on.
-    var repairs = Search.new(start, groups, limits, tail, seed)
-    spend(edit repairs.steps, repaired.steps)
-
-    // A far swap shifts every count between its ends, and smoothing would have few moves to undo
-    // it.
-    repairs.stays_near = repairs.has_costly_moves()
-    repairs.descend(max_steps)
+    var repairs = Search.new(start, groups, limits, tail, seed, :paced_repairs)
+    repairs.descend(max_steps - repaired.steps)
     (start, crowding) = (repairs.sequence, repairs.crowding)
   }
 
@@ -71,7 +66,7 @@ pub fn spread(
 
   smoothing_steps = budget.smoothing_steps(max_steps)
   if set_up_steps >= smoothing_steps { return start }
-  var search = Search.new(start, groups, limits, tail, seed)
+  var search = Search.new(start, groups, limits, tail, seed, :smoothing)
   search.smooth(targets, smoothing_steps)
   search.sequence
 }
@@ -102,11 +97,9 @@ fn Search.try_smoothing(edit self, targets: [Target?]) -> F64 {
   claim @steps >= old @steps + steps_per_pick
 
   @steps += steps_per_pick
-  var move = @move_from(@pick_place()) else return 0.0
-  is_far = move.distance() > near
-  if is_far { move.kind = :swap }
+  move = @move_from(@pick_place()) else return 0.0
   @find_touched(move)
-  if is_far and @sampled_evening(move, targets) <= 0.0 { return 0.0 }
+  if is_far(move.distance()) and @sampled_evening(move, targets) <= 0.0 { return 0.0 }
   if not @is_no_worse(move) { return 0.0 }
 
   gain = @evening(move, targets)

@@ -2,15 +2,18 @@
 
 part of repair
 
+// What a search is for, which decides the moves that it picks.
+type Job = usual_repairs | paced_repairs | smoothing
+
 type Window { limit: Size, start: Size }
 
 // `suspects` has every crowded window, and maybe some that have since been mended. `touched` has
 // the limits that the current move affects. `leeway` is none if no item has a range. No move can
-// take the `crowding` below what's `forced`. If it `stays_near`, no move goes more than 128 places.
+// take the `crowding` below what's `forced`.
 type Search {
+  job: Job,
   groups: [Group],
   leeway: Leeway?,
-  stays_near: Bool = false,
   touched: List<Size> = [],
   sequence: List<Size>,
   tallies: List<Tally>,
@@ -46,6 +49,7 @@ fn Search.new(
   limits: [Limit],
   tail: [Traits],
   seed: Int,
+  job: Job = :usual_repairs,
 ) -> Search {
   proved require can_search(sequence, groups, limits, tail) and groups.size >= 2
   proved require is_in_place(sequence, groups), groups.any(group => not group.places.is_pin())
@@ -73,6 +77,7 @@ fn Search.new(
 
   forced = forced_crowding(sequence, groups, limits, tail)
   Search {
+    job,
     groups,
     leeway,
     sequence,
