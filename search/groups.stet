@@ -112,6 +112,14 @@ pub fn given_sequence(groups: [Group]) -> List<Size> {
   items.map(item => item.1)
 }
 
+// The given sequence, if it keeps the ranges and so could be a plan.
+pub fn given_in_place(groups: [Group]) -> List<Size>? {
+  claim if result is some(given) { is_sequence_of(given, groups) and is_in_place(given, groups) }
+
+  given = given_sequence(groups)
+  if keeps_ranges(given, groups) { given } else { none }
+}
+
 // Turns a sequence of groups into an order of their items. A group's members fill its places in the
 // order that they were given.
 pub fn order_of(sequence: [Size], groups: [Group], size: Size) -> List<Size> {

@@ -199,6 +199,13 @@ fn Pace.lag(self, rate: Rate, left: F64, end: Int) -> F64 {
   left - rate * (F64(@batch_size) - F64(end))
 }
 
+pub fn is_more_even(one: [Size], other: [Size], groups: [Group], targets: [Target?]) -> Bool {
+  proved require one.all(group => group < groups.size), other.all(group => group < groups.size)
+  proved require every group in groups { are_limits(group.limits, targets.size) }
+
+  unevenness(one, groups, targets) < unevenness(other, groups, targets)
+}
+
 // The sum, over traits and places, of the weighted square of the gap between a trait's count and
 // its share. This leaves out a part that's the same for every order, and so has only to look at how
 // far each of a trait's items is from its ideal place.

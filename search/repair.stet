@@ -13,11 +13,10 @@ import ../limits { Limit, Traits }
 import ./budget { spend, steps_per_pair, steps_per_pick, steps_per_suspect }
 import ./crowding { can_search, crowding_of, forced_crowding, tallies_of }
 import ./groups {
-  Group, are_free, is_in_place, few_limits_apply, given_sequence, has_ranges, is_sequence_of,
-  keeps_ranges,
+  Group, are_free, is_in_place, few_limits_apply, given_in_place, has_ranges, is_sequence_of,
 }
 import ./leeway { Leeway }
-import ./pace { Target, unevenness }
+import ./pace { Target, is_more_even }
 import ./sizes { max_limits }
 import ./tally { Move, MoveKind, Crowding, Starts, Tally, max_crowding, crowding_is_in_a_window }
 
@@ -51,10 +50,11 @@ pub fn repair(
   crowding = crowding_of(sequence, groups, limits, tail)
   if crowding == 0 { return Repaired { sequence, steps: 0 } }
 
-  as_given = given_sequence(groups)
-  is_better =
-    keeps_ranges(as_given, groups) and crowding_of(as_given, groups, limits, tail) < crowding
-  start = if is_better { as_given } else { sequence }
+  start = match given_in_place(groups) {
+    some(given) if crowding_of(given, groups, limits, tail) < crowding => given
+    else => sequence
+  }
+
   var search = Search.new(start, groups, limits, tail, seed)
   best = search.run(max_steps)
   Repaired { sequence: best, steps: search.steps }

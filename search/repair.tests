@@ -1,6 +1,6 @@
 import ../allowed { Range, anywhere, places }
-import ./groups { group }
-import ./pace { targets_of }
+import ./groups { given_sequence, group, keeps_ranges }
+import ./pace { targets_of, unevenness }
 
 type Model = Int where 0 <= it < 4
 
@@ -218,4 +218,31 @@ test "a far move is a swap in smoothing, and may be a reversal in repairs" {
   grouped = free_groups([models[0], models[1]], rules)
   var search = Search.new([0, 1], grouped, rules, [], 0, job)
   expect List.filled_by(50, _ => search.pick_kind(distance)).has(:reversal) == may_reverse
+}
+
+// A line of six is written as its two places that have the trait a. Returns the best start.
+fn start_of(paced: [Int], usual: [Int], given: [Int], latest: Int) -> List<Int> {
+  items = List.filled_by(6, place => models[Int(given.has(place))])
+  grouped = group(items, rules, places(6, given.map(item => Range { item, latest })))
+  with_a = grouped.find_where(found => not found.limits.is_empty()) else panic("two items have a")
+  starts = [copy paced, copy usual].map(line => {
+    sequence = List<Size>.filled_by(6, place => if line.has(place) { with_a } else { 1 - with_a })
+    Start.new(sequence, grouped, rules, [])
+  })
+
+  best = best_start(starts[0], starts[1], grouped, rules, [], targets_of(grouped, rules, 6))
+  List<Int>.filled_by(6, place => place).filter(place => best[place] == with_a)
+}
+
+test "without ranges, the start is the paced sequence unless that's more crowded" {
+  expect start_of([0, 2], [0, 3], [1, 4], 5) == [0, 2]
+  expect start_of([2, 3], [0, 2], [1, 4], 5) == [0, 2]
+}
+
+test "with ranges, the start is the most even of the least crowded that keep them" {
+  expect start_of([0, 3], [0, 2], [0, 2], 4) == [0, 3]
+  expect start_of([0, 2], [0, 3], [0, 2], 4) == [0, 3]
+  expect start_of([0, 2], [0, 3], [1, 4], 4) == [1, 4]
+  expect start_of([0, 2], [0, 3], [1, 4], 3) == [0, 3]
+  expect start_of([2, 3], [0, 2], [2, 3], 4) == [0, 2]
 }

@@ -13,11 +13,14 @@ const least_gain_per_item = 0.002
 // helps at a sample of those places.
 const sample_size = 4
 
-// Returns a sequence that's no more crowded than `repaired`. It repairs `paced` with the steps that
-// are left, starts from that if it's the better one, and then smooths it.
+// A sequence that smoothing could start from.
+type Start { sequence: List<Size>, crowding: Crowding }
+
+// Returns a sequence that's no more crowded than `repaired`, which is the usual one. If `paced` is
+// more crowded, it's repaired with the steps that are left. Then the best start is smoothed.
 pub fn spread(
   take paced: List<Size>,
-  repaired: Repaired,
+  take repaired: Repaired,
   groups: [Group],
   limits: [Limit],
   tail: [Traits],
@@ -38,37 +41,71 @@ pub fn spread(
   if not has_choice(groups) { return repaired.sequence }
 
   set_up_steps = budget.set_up_steps(paced.size, limits.size)
-  most_crowding = crowding_of(repaired.sequence, groups, limits, tail)
-  var start = paced, crowding = crowding_of(start, groups, limits, tail)
-  if crowding > most_crowding and repaired.steps + set_up_steps < max_steps {
+  steps_left = max_steps - repaired.steps
+  usual = Start.new(take repaired.sequence, groups, limits, tail)
+  var by_pace = Start.new(paced, groups, limits, tail)
+  if by_pace.crowding > usual.crowding and set_up_steps < steps_left {
     // It doesn't go on once it's stuck, since there's a sequence to fall back on.
-    var repairs = Search.new(start, groups, limits, tail, seed, :paced_repairs)
-    repairs.descend(max_steps - repaired.steps)
-    (start, crowding) = (repairs.sequence, repairs.crowding)
+    var repairs = Search.new(by_pace.sequence, groups, limits, tail, seed, :paced_repairs)
+    repairs.descend(steps_left)
+    by_pace = Start { sequence: repairs.sequence, crowding: repairs.crowding }
   }
 
-  // With narrow ranges, the usual sequence can be the more even one.
-  is_ranged = has_ranges(groups, start.size)
-  is_less_even = is_ranged
-    and unevenness(start, groups, targets) > unevenness(repaired.sequence, groups, targets)
-  if crowding > most_crowding or (crowding == most_crowding and is_less_even) {
-    (start, crowding) = (repaired.sequence, most_crowding)
-  }
-
-  // So can the given one, if there are more different ranges than the course has marks.
-  if is_ranged {
-    as_given = given_sequence(groups)
-    is_better = keeps_ranges(as_given, groups)
-      and unevenness(as_given, groups, targets) < unevenness(start, groups, targets)
-      and crowding_of(as_given, groups, limits, tail) <= crowding
-    if is_better { start = as_given }
-  }
-
+  start = best_start(by_pace, usual, groups, limits, tail, targets)
   smoothing_steps = budget.smoothing_steps(max_steps)
   if set_up_steps >= smoothing_steps { return start }
   var search = Search.new(start, groups, limits, tail, seed, :smoothing)
   search.smooth(targets, smoothing_steps)
   search.sequence
+}
+
+fn Start.new(take sequence: List<Size>, groups: [Group], limits: [Limit], tail: [Traits]) -> Start {
+  proved require can_search(sequence, groups, limits, tail) and groups.size >= 2
+  claim result.sequence == sequence
+
+  crowding = crowding_of(sequence, groups, limits, tail)
+  Start { sequence, crowding }
+}
+
+// Of the paced, the usual and the given sequence, the least crowded wins. If there are ranges, a
+// tie goes to the most even. Any other tie goes to the first of the three.
+//
+// Without ranges, the paced one is taken to be the most even. But narrow ranges can leave the usual
+// one more even, and the given one can be if there are more ranges than the course has marks.
+fn best_start(
+  take paced: Start,
+  take usual: Start,
+  groups: [Group],
+  limits: [Limit],
+  tail: [Traits],
+  targets: [Target?],
+) -> List<Size> {
+  proved require can_search(paced.sequence, groups, limits, tail),
+    is_in_place(paced.sequence, groups)
+  proved require can_search(usual.sequence, groups, limits, tail),
+    is_in_place(usual.sequence, groups)
+  proved require targets.size == limits.size, groups.size >= 2
+  claim is_sequence_of(result, groups) and is_in_place(result, groups)
+
+  is_ranged = has_ranges(groups, paced.sequence.size)
+  does_usual_win = if usual.crowding == paced.crowding {
+    is_ranged and is_more_even(usual.sequence, paced.sequence, groups, targets)
+  } else {
+    usual.crowding < paced.crowding
+  }
+
+  best = if does_usual_win { usual } else { paced }
+
+  // The given one is never less crowded than the usual one, whose repairs would have started from
+  // it. So it can only win a tie, and its crowding, which is slow to work out, is looked at last.
+  if is_ranged
+      and given_in_place(groups) is some(given)
+      and is_more_even(given, best.sequence, groups, targets)
+      and crowding_of(given, groups, limits, tail) <= best.crowding {
+    return given
+  }
+
+  best.sequence
 }
 
 // Tries moves until a round gains next to nothing, or it has used `max_steps`.
