@@ -1,35 +1,10 @@
 // Arranges large batches, and checks each plan. Each batch is a line that fits, shuffled.
 
 import random
-import spacing { Limit, Traits, arrange, violations }
-
-const car_limits = [
-  Limit { name: "a", at_most: 1, in_any: 2 },
-  Limit { name: "b", at_most: 2, in_any: 3 },
-  Limit { name: "c", at_most: 1, in_any: 3 },
-  Limit { name: "d", at_most: 2, in_any: 5 },
-  Limit { name: "e", at_most: 1, in_any: 5 },
-]
+import spacing { Limit, arrange, violations }
+import ../tests/samples { car_limits, line_that_fits }
 
 const tail_size = 100
-
-// Gives each place each trait with this `chance`, where its limit allows. Each trait has one limit.
-fn line_that_fits(size: Size, limits: [Limit], chance: F64, edit rng: random.Rng) -> List<Traits> {
-  var line = List.filled(size, List<Text>())
-  for limit in limits {
-    var places = List<Int>()
-    for place in 0..size {
-      is_free =
-        places.size < limit.at_most or places[places.size - limit.at_most] + limit.in_any <= place
-      if is_free and rng.chance(chance) {
-        places.push(place)
-        line[place].push(limit.name)
-      }
-    }
-  }
-
-  line
-}
 
 fn check(title: Str, size: Size, limits: [Limit], chance: F64) {
   var rng = random.new(1), tail = line_that_fits(tail_size + size, limits, chance, edit rng)

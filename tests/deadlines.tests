@@ -2,15 +2,8 @@
 
 import random
 import spacing { Limit, Options, Range, Traits, arrange_within }
-import ./helpers { car_limits, drift, keeps, limit }
-
-// Item p has each of these traits if p is a multiple of its number.
-const loud_songs: List<(Text, Int)> = [("a", 3)]
-const slack_cars: List<(Text, Int)> = [("a", 5), ("b", 4), ("c", 9), ("d", 6), ("e", 11)]
-
-fn even_line(size: Size, periods: [(Text, Int)]) -> List<Traits> {
-  List.filled_by(size, p => periods.filter(period => p % period.1 == 0).map(period => period.0))
-}
+import ./helpers { keeps, limit }
+import ./samples { car_limits, drift, even_line, every_third, slack_cars }
 
 fn positions(size: Size) -> List<Size> { List.filled_by(size, p => p) }
 
@@ -34,7 +27,7 @@ fn expect_even(
 }
 
 test "plain songs that must stay in the first half leave the loud ones even" {
-  songs = even_line(10_000, loud_songs)
+  songs = even_line(10_000, every_third)
   listed = each(positions(10_000), positions(10_000).sorted_by(p => -songs[p].size))
   expect_even(songs, listed, car_limits, 2.0, p => {
     if songs[p].is_empty() and p < 5_000 { Range { item: p, latest: 4_999 } } else { none }
@@ -42,7 +35,7 @@ test "plain songs that must stay in the first half leave the loud ones even" {
 }
 
 test "so do plain songs that must stay in the second half" {
-  songs = even_line(1_000, loud_songs)
+  songs = even_line(1_000, every_third)
   expect_even(songs, positions(1_000), car_limits, 2.0, p => {
     if songs[p].is_empty() and p >= 500 { Range { item: p, earliest: 500 } } else { none }
   })
@@ -69,9 +62,9 @@ fn line_limits() -> List<Limit> {
 
 fn styled_line(size: Size, style: Style) -> List<Traits> {
   match style {
-    :songs => even_line(size, loud_songs)
+    :songs => even_line(size, every_third)
     :songs_by_artists => {
-      var songs = even_line(size, loud_songs)
+      var songs = even_line(size, every_third)
       for p in 0..size { songs[p].push("artist {p % artists}") }
       songs
     }

@@ -1,6 +1,5 @@
 // Short ways to write inputs, and a plain model that calls nothing in the package.
 
-import random
 import spacing { Limit, Plan, Range, Traits, Violation }
 
 // "ab - b" is an item with the traits a and b, one with none, and one with b.
@@ -90,38 +89,4 @@ pub fn ranges_of(promises: [Promise], size: Size) -> List<Range> {
     earliest = promise.before.map(before => place - before / 2) else 0
     Range { item: order[place], earliest, latest: promise.after.map(after => place + after / 2) }
   })
-}
-
-// The furthest that a trait's count in the first places of the order gets from its share of them.
-pub fn drift(order: [Size], items: [Traits], name: Text) -> F64 {
-  total = items.count(item => item.has(name))
-  var count = 0, furthest = 0.0
-  for place, item in order {
-    count += Int(items[item].has(name))
-    share = F64((place + 1) * total) / F64(items.size)
-    furthest = max(furthest, (F64(count) - share).abs())
-  }
-
-  furthest
-}
-
-pub const car_limits = [
-  limit("a", 1, 2),
-  limit("b", 2, 3),
-  limit("c", 1, 3),
-  limit("d", 2, 5),
-  limit("e", 1, 5),
-]
-
-// A line of cars that fits. Each place has each option with this `chance`, where its limit allows.
-pub fn cars_that_fit(size: Size, chance: F64, seed: Int) -> List<Traits> {
-  var rng = random.new(seed), line = List.filled(size, List<Text>())
-  for rule in car_limits {
-    for place in 0..size {
-      recent = line[..place].last_items(rule.in_any - 1).count(car => car.has(rule.name))
-      if recent < rule.at_most and rng.chance(chance) { line[place].push(rule.name) }
-    }
-  }
-
-  line
 }

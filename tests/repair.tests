@@ -1,5 +1,6 @@
 import spacing { Options, Range, Traits, arrange, arrange_anyway, arrange_within, violations }
-import ./helpers { batch, car_limits, expect_honest, keeps, limit, pin }
+import ./helpers { batch, expect_honest, keeps, limit, pin }
+import ./samples { car_limits }
 
 // A hundred cars with little room to spare. The trait a needs every other place.
 fn tight_cars() -> List<Traits> {

@@ -1,11 +1,12 @@
+import random
 import spacing {
   Limit, Options, Plan, Range, Shortage, TooCommon, Traits, Violation, arrange, arrange_anyway,
   arrange_anyway_within, arrange_within,
 }
 import ./helpers {
-  Flags, Promise, Ratios, batch, car_limits, cars_that_fit, drift, expect_honest, items_of, keeps,
-  limit, limits_of, pin, ranges_of,
+  Flags, Promise, Ratios, batch, expect_honest, items_of, keeps, limit, limits_of, pin, ranges_of,
 }
+import ./samples { busy_cars, car_limits, drift, even_line, line_that_fits }
 
 const evenly = Options { spread_evenly: true }
 
@@ -97,8 +98,13 @@ fn worst_drift(plan: Plan, items: [Traits], limits: [Limit]) -> F64 {
   limits.map(rule => drift(plan.order, items, rule.name)).max() else 0.0
 }
 
+fn seeded_cars(size: Size, chance: F64, seed: Int) -> List<Traits> {
+  var rng = random.new(seed)
+  line_that_fits(size, car_limits, chance, edit rng)
+}
+
 test "the first pass doesn't leave the demanding cars to crowd the end" {
-  cars = cars_that_fit(1_000, 0.6, each(0..8)).sorted()
+  cars = seeded_cars(1_000, 0.6, each(0..8)).sorted()
   plan = arrange(cars, car_limits, [], Options { ..evenly, max_steps: 0 })
   expect plan.violations == [] and worst_drift(plan, cars, car_limits) <= 2.0
 }
@@ -119,14 +125,14 @@ test "a batch that can't fit is spread too" {
 }
 
 test "a tight batch is spread, though its first pass has to be repaired" {
-  cars = cars_that_fit(300, 0.9, each(0..3)).sorted()
+  cars = seeded_cars(300, 0.9, each(0..3)).sorted()
   plan = arrange(cars, car_limits, [], Options { ..evenly, max_steps: 20_000_000 })
   expect plan.violations == [] and worst_drift(plan, cars, car_limits) <= 2.5
 }
 
 test "a large batch is spread around its pins, even if it fits as it's given" {
   // The usual plan has the options at the front. Every 50th of its cars keeps its place.
-  slack = cars_that_fit(2_000, 0.2, 0)
+  slack = seeded_cars(2_000, 0.2, 0)
   cars = arrange(slack, car_limits).order.map(car => slack[car])
   pins = List.filled_by(40, at => pin(50 * at, 50 * at))
   plan = arrange_within(cars, car_limits, pins, [], Options { ..evenly, max_steps: 16_000_000 })
@@ -135,11 +141,7 @@ test "a large batch is spread around its pins, even if it fits as it's given" {
 }
 
 test "a day that's even already stays so, within narrow ranges" {
-  options: List<(Text, Int)> = [("a", 3), ("b", 2), ("c", 5), ("d", 4), ("e", 7)]
-  cars = List<Traits>.filled_by(
-    1_000,
-    car => options.filter(option => car % option.1 == 0).map(option => option.0),
-  )
+  cars = even_line(1_000, busy_cars)
   ranges = List.filled_by(cars.size, item => Range {
     item,
     earliest: item - 7 * item % 41,

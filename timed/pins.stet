@@ -3,11 +3,10 @@
 
 import random
 import spacing { Limit, Options, Range, Traits, arrange_within }
-
-data Playlist { size: Size, artists: Size, pins: List<Range> }
+import ../tests/samples { drift }
 
 // Every sixth song is loud.
-fn is_loud(song: Size) -> Bool { song % 6 == 0 }
+data Playlist { size: Size, artists: Size, pins: List<Range> }
 
 // Pins `count` loud songs in a row, from `song` on, `gap` places apart.
 fn pins(count: Size, song: Size, first: Size, gap: Size) -> List<Range> {
@@ -16,21 +15,10 @@ fn pins(count: Size, song: Size, first: Size, gap: Size) -> List<Range> {
   })
 }
 
-fn loud_drift(order: [Size]) -> F64 {
-  total = order.count(is_loud)
-  var count = 0, furthest = 0
-  for place, song in order {
-    count += Int(is_loud(song))
-    furthest = max(furthest, (count * order.size - total * (place + 1)).abs())
-  }
-
-  F64(furthest) / F64(order.size)
-}
-
 fn check(playlist: Playlist, options: Options) {
   Playlist { size, artists, pins: ranges } = playlist
   songs = List<Traits>.filled_by(size, song => {
-    if is_loud(song) { ["a{song % artists}", "loud"] } else { ["a{song % artists}"] }
+    if song % 6 == 0 { ["a{song % artists}", "loud"] } else { ["a{song % artists}"] }
   })
 
   limits = List.filled_by(artists, artist => Limit { name: "a{artist}", at_most: 1, in_any: 10 })
@@ -38,13 +26,13 @@ fn check(playlist: Playlist, options: Options) {
 
   start = Clock.monotonic()
   plan = arrange_within(songs, limits, ranges, [], options)
-  (taken, drift) = (Clock.monotonic() - start, loud_drift(plan.order))
+  (taken, loud_drift) = (Clock.monotonic() - start, drift(plan.order, songs, "loud"))
   Console.print("{size} songs by {artists} artists, with {ranges.size} pins:")
-  Console.print("  {plan.violations.size} violations, a drift of {drift}, in {taken.ms()} ms")
+  Console.print("  {plan.violations.size} violations, a drift of {loud_drift}, in {taken.ms()} ms")
 
   if ranges.any(pin => plan.order[pin.earliest] != pin.item) { panic("a pin isn't kept") }
   if not plan.violations.is_empty() { panic("it didn't find an order that fits") }
-  if options.spread_evenly and drift > 3.0 { panic("loud drifts too far") }
+  if options.spread_evenly and loud_drift > 3.0 { panic("loud drifts too far") }
 }
 
 // The pins are far enough apart for their own limits, and may be anywhere.

@@ -2,9 +2,8 @@
 // has to take under ten seconds, and not much longer than it usually does.
 
 import random
-import spacing {
-  Limit, Options, Overbooked, Plan, Range, Traits, arrange_anyway_within, arrange_within,
-}
+import spacing { Options, Overbooked, Plan, Range, Traits, arrange_anyway_within, arrange_within }
+import ../tests/samples { busy_cars, car_limits, even_line }
 import ./stopwatch { cpu_time_of }
 
 const size = 10_000
@@ -16,23 +15,14 @@ const time_allowed = 10s
 const most_slowdown = 1.7
 const tries = 4
 
-const limits = [
-  Limit { name: "A", at_most: 1, in_any: 2 },
-  Limit { name: "B", at_most: 2, in_any: 3 },
-  Limit { name: "C", at_most: 1, in_any: 3 },
-  Limit { name: "D", at_most: 2, in_any: 5 },
-  Limit { name: "E", at_most: 1, in_any: 5 },
-]
-
 // The cars are given in reverse, so this is the number of the car at a position, and the other way
 // around.
 fn flipped(at: Int) -> Int { size - 1 - at }
 
 fn cars() -> List<Traits> {
-  options = [("A", 3), ("B", 2), ("C", 5), ("D", 4), ("E", 7)]
-  List.filled_by(size, item => {
-    options.filter(option => flipped(item) % option.1 == 0).map(option => option.0)
-  })
+  var line = even_line(size, busy_cars)
+  line.reverse()
+  line
 }
 
 fn promises() -> List<Range> {
@@ -96,7 +86,7 @@ fn check_kept(plan: Plan, ranges: [Range]) {
 
 fn check_day(options: Options, yardsticks: F64) {
   timed("a day that fits{manner(options)}", yardsticks, () => {
-    plan = arrange_within(cars(), limits, promises(), [], options)
+    plan = arrange_within(cars(), car_limits, promises(), [], options)
     check_kept(plan, promises())
     if not plan.violations.is_empty() { panic("it didn't find an order that fits") }
   })
@@ -105,7 +95,8 @@ fn check_day(options: Options, yardsticks: F64) {
 // The search uses all of its default steps.
 fn check_hopeless(reach: Size, options: Options, yardsticks: F64) {
   var rng = random.new(1)
-  items = List.filled_by(size, _ => limits.filter(_ => rng.chance(0.5)).map(limit => limit.name))
+  items =
+    List.filled_by(size, _ => car_limits.filter(_ => rng.chance(0.5)).map(limit => limit.name))
   ranges = List.filled_by(size, item => {
     Range {
       item,
@@ -116,7 +107,7 @@ fn check_hopeless(reach: Size, options: Options, yardsticks: F64) {
 
   title = "a day that can't fit, with ranges that reach {reach} places{manner(options)}"
   timed(title, yardsticks, () => {
-    plan = arrange_anyway_within(items, limits, ranges, [], options)
+    plan = arrange_anyway_within(items, car_limits, ranges, [], options)
     check_kept(plan, ranges)
     if plan.violations.is_empty() { panic("the day was meant to be hopeless") }
   })
@@ -127,7 +118,7 @@ fn check_refusal(yardsticks: F64) {
   ranges = promises() + List.filled_by(size - 100, item => Range { item, earliest: 101 })
   rest = List<Size>.filled_by(size - 100, item => item)
   timed("a day that's overbooked", yardsticks, () => {
-    _ = arrange_within(cars(), limits, ranges) catch Overbooked(refusal) {
+    _ = arrange_within(cars(), car_limits, ranges) catch Overbooked(refusal) {
       if refusal != (Overbooked { first: 101, last: size - 1, items: rest }) {
         panic("it named the wrong stretch")
       }
@@ -141,14 +132,14 @@ fn check_refusal(yardsticks: F64) {
 
 // Only two cars can move, so the search gets stuck and starts over every few moves.
 fn check_nearly_pinned(yardsticks: F64) {
-  var items = List<Traits>.filled(size, ["A"])
-  items[0] = ["A", "B"]
+  var items = List<Traits>.filled(size, ["a"])
+  items[0] = ["a", "b"]
   ranges = List.filled_by(size, item => {
     if item < 2 { Range { item, latest: 1 } } else { Range { item, earliest: item, latest: item } }
   })
 
   timed("a day that can't fit, with all but two cars pinned", yardsticks, () => {
-    check_kept(arrange_anyway_within(items, limits, ranges), ranges)
+    check_kept(arrange_anyway_within(items, car_limits, ranges), ranges)
   })
 }
 
