@@ -15,22 +15,39 @@ fn crowding(violations: [Violation], tail: [Traits]) -> Int {
   })
 }
 
-fn least_crowding(edit items: [Traits], fixed: Size, limits: [Limit], tail: [Traits]) -> Int {
-  if fixed == items.size { return crowding(plain_violations(items, limits, tail), tail) }
+// Tries each order that starts with `order[..fixed]` and keeps the ranges.
+fn least_crowding(
+  edit order: [Size],
+  fixed: Size,
+  ranges: [Range],
+  weigh: fn([Size]) -> Int,
+) -> Int {
+  if fixed == order.size { return weigh(order) }
   var least = Int.max_value()
-  for at in fixed..items.size {
-    items.swap(fixed, at)
-    least = min(least, least_crowding(edit items, fixed + 1, limits, tail))
-    items.swap(fixed, at)
+  for at in fixed..order.size {
+    if not permits(ranges, order[at], fixed) { continue }
+    order.swap(fixed, at)
+    least = min(least, least_crowding(edit order, fixed + 1, ranges, weigh))
+    order.swap(fixed, at)
   }
 
   least
 }
 
-fn expect_best(take items: List<Traits>, limits: [Limit], tail: [Traits]) {
-  plan = arrange_anyway(items, limits, tail, Options { max_steps: 500_000 })
-  var reordered = items
-  expect crowding(plan.violations, tail) == least_crowding(edit reordered, 0, limits, tail)
+fn expect_best(items: [Traits], limits: [Limit], tail: [Traits], ranges: [Range] = []) {
+  options = Options { max_steps: 500_000 }
+  plan = if ranges.is_empty() {
+    arrange_anyway(items, limits, tail, options)
+  } else {
+    arrange_anyway_within(items, limits, ranges, tail, options)
+  }
+
+  var order = List<Size>.filled_by(items.size, item => item)
+  least = least_crowding(edit order, 0, ranges, tried => {
+    crowding(plain_violations(tried.map(item => items[item]), limits, tail), tail)
+  })
+
+  expect crowding(plan.violations, tail) == least
 }
 
 test "a small batch gets the best order" (
@@ -86,25 +103,6 @@ test "a plan is never worse than the given order, however short the search" (
   }
 }
 
-// Tries each order that starts with `order[..fixed]` and keeps the ranges.
-fn least_crowding_within(
-  edit order: [Size],
-  fixed: Size,
-  ranges: [Range],
-  weigh: fn([Size]) -> Int,
-) -> Int {
-  if fixed == order.size { return weigh(order) }
-  var least = Int.max_value()
-  for at in fixed..order.size {
-    if not permits(ranges, order[at], fixed) { continue }
-    order.swap(fixed, at)
-    least = min(least, least_crowding_within(edit order, fixed + 1, ranges, weigh))
-    order.swap(fixed, at)
-  }
-
-  least
-}
-
 test "a small batch gets the best order that keeps its ranges" (
   flags: [Flags; 6],
   ratios: Ratios,
@@ -112,14 +110,7 @@ test "a small batch gets the best order that keeps its ranges" (
   tail_flags: List<Flags>,
 ) {
   (items, limits, tail) = (items_of(flags), limits_of(ratios), items_of(tail_flags.first_items(6)))
-  ranges = ranges_of(promises.first_items(6), items.size)
-  plan = arrange_anyway_within(items, limits, ranges, tail, Options { max_steps: 500_000 })
-  var order: List<Size> = [0, 1, 2, 3, 4, 5]
-  least = least_crowding_within(edit order, 0, ranges, tried => {
-    crowding(plain_violations(tried.map(item => items[item]), limits, tail), tail)
-  })
-
-  expect crowding(plan.violations, tail) == least
+  expect_best(items, limits, tail, ranges_of(promises.first_items(6), items.size))
 }
 
 test "a plan is never worse than a given order that keeps the ranges" (
