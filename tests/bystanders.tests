@@ -1,5 +1,5 @@
 // What has no bearing on a batch mustn't change its plan, even by using up the search's steps.
-// test/bystanders.stet checks that it takes little time.
+// timed/bystanders.stet checks that it takes little time.
 
 import spacing { Options, arrange_anyway, shortages }
 import ./helpers { Flags, Ratio, Ratios, expect_honest, items_of, limit, limits_of }
