@@ -1,7 +1,8 @@
 # spacing
-Orders a fixed batch of items under limits such as "at most two in any five", for several overlapping traits at once. It suits a production line, a playlist or an interview day.
+A production line, a playlist or an interview day suffers when too many demanding items come close together. This package orders a fixed batch of items under limits such as "at most two in any five", for several overlapping traits at once.
 
-Add it to a Stet program with `stet add PATH/TO/spacing local/spacing`.
+## Ordering a batch
+Add the package to a Stet program with `stet add PATH/TO/spacing local/spacing`. Then describe each item as the list of its traits, and give each trait a limit.
 
 ```stet
 import local/spacing { Limit, Traits }
@@ -22,54 +23,55 @@ fn main() {
 }
 ```
 
-An item is the list of its traits, and `plan.order` gives positions in your list of items. The `tail` is the end of the previous sequence, oldest first. It's optional, and can be of any length. demo/main.stet plans a day on a car line, and draws it.
+The `tail` is the end of the previous sequence, oldest first. It's optional, and can be of any length. A trait may have several limits. One with `at_most: 0` bans it, and one with `at_most: 1, in_any: 1` leaves it free. For a larger example, see demo/main.stet.
+
+### Reading the plan
+`plan.order` gives the positions of your items, in the order that they should go. `plan.violations` lists the windows that are still over a limit. Each has its `limit`, its places `start..end` (without `end`) and the `count` of the trait there. The batch's first place is 0, and the tail's last is -1.
+
+**Always look at `plan.violations`.** Traits that each fit alone may not fit together, and **the search may miss an order that fits** if the batch is very tight. To search harder, pass `Options` with a larger `max_steps` or another `seed`.
+
+A plan is never more crowded than the order that you gave, so a batch that already fits gets a plan that fits. **Crowding** is the sum of the squares of what the batch puts each window over by, so several windows that are slightly over are preferred to one that's far over.
+
+### When a batch is refused
+Every call fails with `NoLimit` if an item or the tail has a trait that no limit names, so a misspelled trait can't go unnoticed.
+
+`arrange` fails with `TooCommon`, before it searches, if one trait can't fit. That means that in every order, one of the batch's items with the trait would be in a window that's over one of its limits. A failure prints as words for a person, and you can catch it by its type, as in `catch spacing.TooCommon(refusal) { … }`.
 
 | Call | What it does |
 |-|-|
-| `arrange(items, limits, tail, options)` | Returns an `order`, and the `violations` that are left in it. If a trait is too common to fit, it fails with `TooCommon` before it searches. |
-| `arrange_anyway(items, limits, tail, options)` | The same, but it orders the batch even if a trait is too common. |
-| `arrange_within(items, limits, ranges, tail, options)` | Like `arrange`, and keeps each item within its ranges. |
-| `arrange_anyway_within(items, limits, ranges, tail, options)` | Like `arrange_anyway`, and keeps each item within its ranges. |
-| `shortages(items, limits, tail)` | Lists the traits that are too common, each with its `count` and the `room` for it. |
-| `violations(items, limits, tail)` | Lists the crowded windows of the items as they stand, such as after a change by hand. |
+| `arrange_anyway(items, limits, tail, options)` | It orders the batch even if a trait is too common. |
+| `shortages(items, limits, tail)` | It lists the traits that are too common, each with its `count` and the `room` for it. |
+| `violations(items, limits, tail)` | It lists the crowded windows of the items as they stand, such as after a change by hand. |
 
-Each fails with `NoLimit` if an item or the tail has a trait that no limit names. A trait may have several limits. One with `at_most: 0` bans it, and one with `at_most: 1, in_any: 1` leaves it free.
+## Keeping items within ranges
+`Range { item: 7, earliest: 10, latest: 50 }` keeps the item at position 7 of your list to the places from 10 to 50, both included. Equal ends pin an item, and you can leave out either end. An item with several ranges has to keep them all.
 
-## Windows
-- A violation has its `limit`, its places `start..end` (without `end`) and the `count` of the trait there. The batch's first place is 0, and the tail's last is -1.
-- A window that's wholly in the tail isn't listed. One that reaches the batch is, even if the tail alone put it over.
-- If the tail and the batch together are shorter than a window, they count as one window.
-- A trait is too common if, in every order, one of the batch's items with it would be in a window that's over one of its limits.
-
-## Ranges
-A range keeps an item to the places where it may go. `Range { item: 7, earliest: 10, latest: 50 }` names the item at position 7 of your list, and includes both ends, so equal ends pin it. You can leave out either end.
-- The batch's first place is 0, whatever the tail. A latest place past the batch's end means its end, and an earliest place below 0 means its start.
-- An item's allowed places are those that all of its ranges permit. With no range, it may go anywhere.
-- **Ranges outrank limits.** Every plan keeps every range, even with no steps. Crowding that they force is listed in `plan.violations`.
-
-To plan the rest of a day again, pin the items that are already fixed. Here the first two songs of the plan above have been played, and Ember is now due by place 2. Add `Range` to the import.
+Pass the ranges to `arrange_within` or `arrange_anyway_within`. Add these lines to the end of `main` above, to plan again once two songs have been played and Ember is due by place 2.
 
 ```stet
-var ranges = List<Range>()
-for place, item in plan.order[..2] { ranges.push(Range { item, earliest: place, latest: place }) }
-ranges.push(Range { item: 4, latest: 2 })
+var ranges: List<spacing.Range> = [spacing.Range { item: 4, latest: 2 }]
+for place, item in plan.order[..2] {
+  ranges.push(spacing.Range { item, earliest: place, latest: place })
+}
 
 replanned = spacing.arrange_within(songs, limits, ranges, tail: just_played)
 Console.print(replanned.order.map(at => titles[at]).join(", "))  // Canyon, Blaze, Ember, Anthem, Drift
 ```
 
-A call that's refused fails before any search, with the first of these that applies. Each prints as words for a person, and you can catch one by its type, as in `catch spacing.Overbooked(refusal) { … }`.
+**Ranges outrank limits.** Every plan keeps every range, and lists any crowding that they force, so it can be more crowded than an order of yours that breaks them. Narrow ranges also make the search likelier to miss an order that fits.
+
+A call that's refused fails with the first of these that applies.
 
 | Failure | What it says |
 |-|-|
 | `NoLimit { name }` | A trait has no limit. |
 | `NoSuchItem { item }` | A range names a position that isn't in the batch. It's the first such range. |
-| `NoPlace { item }` | An item has no allowed place. It's the first such item in your list. |
-| `Overbooked { first, last, items }` | The places from `first` to `last`, both included, are fewer than the `items` whose allowed places all lie there. Those are in rising order. Of several such stretches, it's the one that ends first, and of those the shortest. |
-| `TooCommon { shortages }` | A trait is too common, which takes no account of ranges. `arrange_anyway_within` never fails with this. |
+| `NoPlace { item }` | No place is within all of an item's ranges. It's the first such item. |
+| `Overbooked { first, last, items }` | The places from `first` to `last`, both included, are fewer than the `items` that can go nowhere else, which are in rising order. Of several such stretches, it's the one that ends first, and of those the shortest. |
+| `TooCommon { shortages }` | A trait is too common, whatever the ranges. `arrange_anyway_within` never fails with this. |
 
 ## Spreading evenly
-Limits only keep items apart, so a trait with room to spare is packed at the front. With `spread_evenly`, each trait keeps pace with the batch from start to end. It's off unless you set it, and works with all four ways of ordering. Add `Options` to the import.
+Limits only keep items apart, so a trait with room to spare is packed at the front. If you set `spread_evenly`, in any of the four ways of ordering, each trait keeps pace with the batch from start to end. These lines also go at the end of `main`.
 
 ```stet
 playlist = List<Traits>.filled(3, ["loud"]) + List<Traits>.filled(9, [])
@@ -77,27 +79,41 @@ playlist = List<Traits>.filled(3, ["loud"]) + List<Traits>.filled(9, [])
 packed = spacing.arrange(playlist, limits)
 Console.print(packed.order.map(at => if at < 3 { "#" } else { "." }).join(""))  // #.#.#.......
 
-spread = spacing.arrange(playlist, limits, options: Options { spread_evenly: true })
+spread = spacing.arrange(playlist, limits, options: spacing.Options { spread_evenly: true })
 Console.print(spread.order.map(at => if at < 3 { "#" } else { "." }).join(""))  // ..#..#....#.
 ```
 
-A trait's share of the first m places is m, times the number of the batch's items that have it, divided by the batch's size. Its **drift** is the furthest that its real count there gets from that share, for any m. The tail counts toward neither.
-- The switch keeps every trait's drift small, but not always the least possible. On a line of cars it's about 1, and 2 to 4 if the line is very tight or has millions of cars.
-- Where your ranges leave room for an even order, it finds one that's about as even, in whatever order you list the items. With shifts or shared deadlines the drift is typically 1, and seldom over 3. Thousands of different ranges are followed more roughly, and can leave a drift of 10 or more in a large batch, unless you give it in an even order that fits.
-- A trait matters no more for having more limits. Rare traits, which at most a tenth of the items have, together count as one on an item that has several. A trait that only one item has, or that its limits leave free, isn't spread.
-- **Ranges and limits outrank it.** The plan is never more crowded than with the switch off, and a call is refused just as it would be. So ranges or limits can force a large drift.
-- **A large batch that's very tight, or keeps some crowding, may stay uneven,** even if another order would avoid that. A plan doesn't report its drift.
+If a quarter of the batch's items have a trait, its **share** of the first m places is a quarter of m. Its **drift** is the furthest that its real count there gets from that share, for any m. Spreading keeps each drift small, but not always the least possible. On a line of cars it's about 1, and 2 to 4 if the line is very tight.
 
-The package makes the usual plan, and then a second first pass that goes by pace, on a course that it has planned around the ranges. If that's more crowded, it's repaired with what's left of `max_steps`, even though the usual plan fits, and dropped if that fails. Then the order is smoothed by moves that add no crowding, for up to a quarter of `max_steps` more. So raise `max_steps` to spread harder, and don't set it near 0, which may leave the usual plan as it is. Smoothing takes as much memory as repairs do, and is skipped if it would have fewer steps than the items times the limits.
+Ranges and limits outrank spreading, so it never makes a plan more crowded or changes a refusal. **A large batch may stay uneven** if it's very tight, keeps some crowding or has thousands of different ranges. A plan doesn't report its drift.
 
-## The search
-It groups identical items, places the tightest traits first, and repairs crowded windows by swaps and reversals. Items with the same traits and the same allowed places keep their given order. Unless you spread evenly, it aims only to meet the limits, so a trait with room to spare tends to come early.
+## What's proved
+The proofs show that a plan tells the truth and keeps your ranges, and that a refusal is right. They don't show that the order is a good one, or that it's spread at all. These hold with `spread_evenly` on or off:
+- The order holds each item exactly once, and within all of its ranges.
+- The violations are exactly those found by counting each window afresh, including windows that reach into the tail. There are none exactly when no stretch of up to `in_any` places that ends in the batch has more than `at_most` of a trait.
+- A call is refused exactly when the sections above say, and its failure holds what they say. If it's refused over ranges, no order would keep them, and if over a trait that's too common, no order would fit. Neither refusal comes after a search.
+- `TooCommon` and `shortages` list each trait that's too common, once, with its exact `count` and `room`.
+- Every call ends. The repairs start no move once they've counted `max_steps`, at 20 or more for each move, and smoothing starts none once it has counted a quarter as many.
+- No call panics, except that ordering does on 2^32 or more items, tail included, or more than 2^30 limits. That's the one `panic` that `stet add` mentions. Any other run-time checks that your release counts in the package are proved never to fail.
+- The same input gives the same plan, since the compiler checks that no call uses a clock or any other port.
 
-If your order keeps the ranges, and is less crowded than the first pass's, the repairs start from it. So a batch that fits as it's given, ranges included, gets a plan that fits, and planning it again never makes things worse. Crowding is the sum of the squares of what the batch puts each window over by, so a plan may list more windows than your order had, if they're less far over. If the tail alone has put a window over, only what the batch adds is squared.
+The proofs don't cover running out of memory, and they take the claims of Stet's own libraries as given, including the few that std only assumes.
 
-**Always look at `plan.violations`.** Traits that each fit alone may not fit together, and on a very tight batch the search may miss an order that exists. With ten traits that are each near their room, it misses more often than not from about 30 items up. Ranges leave fewer moves, so it misses sooner with them: if every item has a narrow range, a large or tight batch often keeps some crowding that another order would avoid. It stops when nothing is left to mend, or only pinned items crowd the line, or after `Options { max_steps }`. Raise that, or try another `seed`, to search harder. The repairs begin by looking at every window, which takes about one step for each item and limit, and 8 more for each window that's crowded, so a smaller `max_steps` repairs nothing. The default is a million steps for each item, up to a billion, which is a few seconds' worth. But it's never less than four times the items times the limits that they come under, so a large playlist has steps left for its moves. A move among thousands of different ranges takes longer, and so uses more steps.
+## What's only tested
+- The order's quality is only tested. Small batches are compared with trying every order, and large ones are made from lines that are known to fit.
+- Tests check how small the drift is, and that a plan is no more crowded than your order, or for being spread.
+- Tests check that unused limits, the far part of the tail and ranges that rule out no place don't change the order.
+- Tests check that steps stand for time, that the default steps are enough for a large playlist with a few pins, and that the repairs stop early only when nothing is left to mend.
+- Tests check that identical items keep their order, that shortages come in the order of the limits, and how violations and failures are worded.
 
-**`max_steps` limits only the repairs and the smoothing.** The rest of a call takes time that grows with the items times the limits that they come under, and with the items times the traits of all the distinct items. Items with different allowed places count as distinct. Repairs, if any are needed, take about 4 bytes for each item and limit, and more for each crowded window. A limit costs next to nothing if its trait is neither in the batch nor in the part of the tail that its windows reach. The part of the tail that no window reaches is only read through, to check and note its traits.
+## Steps, time and memory
+The package groups identical items, places the tightest traits first, and then repairs crowded windows by swaps and reversals. The repairs stop when nothing is left to mend, when only pinned items crowd the line, or after `max_steps`. With ten traits that are each near their room, they miss an order that fits more often than not, from about 30 items up.
+
+A step is about the work of looking at one window. Setting up the repairs takes about one step and 4 bytes for each item and limit, and more for each crowded window, so a smaller `max_steps` repairs nothing. The default is a million steps for each item, up to a billion, which is a few seconds' worth. But it's never less than four times the items times the limits that they come under.
+
+Spreading makes a second order that goes by pace, and repairs it with the steps that are left. Then it smooths the better order for up to a quarter of `max_steps` more, in as much memory as repairs take. So raise `max_steps` to spread harder, and don't set it near 0.
+
+**A large batch may take minutes,** because `max_steps` limits only the repairs and the smoothing. The rest of the time grows with the items times their limits, and with the items times the traits of all the distinct items. Items with different ranges count as distinct. Unused limits and the far part of the tail cost little.
 
 | On one core | Time |
 |-|-|
@@ -109,39 +125,4 @@ If your order keeps the ranges, and is less crowded than the first pass's, the r
 | 100,000 cars with 20 options, most of them unlike any other | over a minute |
 | 100,000 songs by 20,000 artists | about two minutes |
 
-Spreading evenly takes about 0.3 s for 10,000 cars, and typically 1 or 2 s more than the table says for 100,000, or for 10,000 with ranges. It takes a few seconds for 10,000 songs by 1,000 artists, and makes the batches that take 20 s or more take two to five times as long.
-
-To go faster, split the batch into well-mixed parts of a few thousand items, and give each the end of the line so far as its tail.
-
-## What's proved
-The proofs show that a plan tells the truth and keeps your ranges, and that a refusal is right. They don't show that the order is a good one, or that it's spread at all.
-
-For every call that returns or fails, with `spread_evenly` on or off:
-- The order holds each item exactly once.
-- The violations are exactly those found by counting each window afresh, including windows that reach into the tail.
-- The list of violations is empty exactly when the order fits: no stretch of up to `in_any` places that ends in the batch has more than `at_most` of a trait.
-- Every item of a plan is within all of its ranges.
-- A call fails with `NoLimit` exactly when some trait has no limit, and the name in it is such a trait.
-- Otherwise a call with ranges fails with `NoSuchItem`, `NoPlace` or `Overbooked` exactly when the table under "Ranges" says, and the failure holds just what the table says. It doesn't search then, and no order of the batch would keep the ranges.
-- Otherwise `arrange` and `arrange_within` fail with `TooCommon` exactly when some trait is too common, as "Windows" defines that. They don't search then, and no order of the batch would fit. Crowding that's only the tail's doing never causes this.
-- `TooCommon` and `shortages` list each trait that's too common, once, and no other. Its `count` is how many of the batch's items have it. Its `room` is exact: in a batch of that size, the trait is too common just when more than `room` items have it.
-
-For every call:
-- It ends.
-- It doesn't panic, except that the four calls that make a plan do on 2^32 or more items, tail included, or more than 2^30 limits. That's the one `panic` that `stet add` mentions. Your release will still count run-time checks in the package, which are compiled in although they're proved never to fail.
-- The repairs start no move once they've counted `max_steps`, and smoothing starts none once it has counted a quarter as many. All the repairs together, including those for spreading evenly, try at most one move for every 20 of `max_steps`. This limits the moves, and not the time or memory that a call takes.
-- It uses no clock, no outside randomness and no other port, so the same input gives the same plan. The compiler checks that.
-
-The proofs don't cover running out of memory, and they take the claims of Stet's own libraries as given. The few that std marks `assumed`, such as that a sort only asks for the keys of its own items, aren't proved anywhere.
-
-## What's only tested
-- How good the order is. Small batches are compared with trying every order, and large ones are made from lines that are known to fit.
-- That a plan is never more crowded than the order that you gave, if that keeps the ranges.
-- How small the drift is, with or without ranges and rare traits, that a trait's number of limits doesn't weigh on it, and that a plan is never more crowded for being spread evenly.
-- That the default steps are enough for a large playlist with a few pins. It's only proved that they're at least four times the items times the limits that the search follows, up to 2^56. slow/pins.sh runs the largest of these tests, which the gate leaves out.
-- That ranges which rule out no place don't change the plan.
-- That the repairs stop early only when nothing is left to mend. It's proved that the usual plan's repairs, once begun, go on until their steps are used or, by their own count, only pinned items crowd the line. That their count is right is only tested, but the listed violations don't depend on it. A small `max_steps`, or a very large batch that's crowded throughout, can use up the steps before the first move.
-- That steps stand for time. Each part of a move is checked to be charged, and large batches that can't fit are run against the clock.
-- That unused limits and the far part of the tail don't change the order, and take little time.
-- That items with the same traits and allowed places keep their order, and that shortages come in the order of the limits.
-- The wording of violations and failures.
+Spreading typically adds a second or a few to the quick rows, and makes the slow ones take two to five times as long. To go faster, split the batch into well-mixed parts of a few thousand items, and give each the end of the line so far as its tail.

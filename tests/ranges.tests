@@ -174,9 +174,8 @@ test "the rest of a day is planned again, as in README.md" {
   plan = arrange(songs, song_limits, tail: just_played)
   expect plan.order == [2, 1, 3, 0, 4]
 
-  var ranges = List<Range>()
+  var ranges: List<Range> = [Range { item: 4, latest: 2 }]
   for place, item in plan.order[..2] { ranges.push(Range { item, earliest: place, latest: place }) }
-  ranges.push(Range { item: 4, latest: 2 })
 
   replanned = spacing.arrange_within(songs, song_limits, ranges, tail: just_played)
   expect replanned == Plan { order: [2, 1, 4, 0, 3], violations: [] }
