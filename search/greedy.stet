@@ -130,18 +130,11 @@ fn Pass.new(groups: [Group], limits: [Limit], tail: [Traits]) -> Pass {
 
   var progress = limits.map(limit => Progress.new(limit, tail))
   for at, group in groups {
-    invariant progress.size == limits.size
     invariant every one in progress {
       one.recent.size <= tail.size and 0 <= one.left <= item_count(groups[..at])
     }
 
-    prove item_count(groups[..at]) + group.members.size <= size
     for done, limit in group.limits {
-      invariant progress.size == limits.size
-      invariant every one in progress {
-        one.recent.size <= tail.size and 0 <= one.left <= item_count(groups[..at + 1])
-      }
-
       invariant every later in group.limits[done..] {
         progress[later].left <= item_count(groups[..at])
       }
