@@ -26,7 +26,7 @@ type Score { excess: Int = 0, pull: F64 = 0.0 }
 
 // A `sequence` of groups that will fill `size` places. `unplaced` counts the items that each group
 // has left, and `open` lists the groups that have any. `progress` and `scores` have an entry for
-// each limit.
+// each limit. The sizes are in a `where`, since a claim would leave guards in the hot loops.
 type Pass {
   groups: [Group],
   size: Size,
@@ -35,15 +35,15 @@ type Pass {
   open: List<Size>,
   progress: List<Progress>,
   scores: List<Score>,
-}
+} where scores.size == progress.size and unplaced.size == groups.size
   // Every index that's stored is in range, and every total has room.
   claim are_groups(@groups, @size, @progress.size) and @size <= max_places
-  claim @scores.size == @progress.size and @progress.size <= max_limits
+  claim @progress.size <= max_limits
   claim every score in @scores { 0 <= score.excess <= max_places }
   claim every one in @progress { one.is_within(max_places - @size + @sequence.size) }
 
   // Each item is either in the sequence or counted as unplaced.
-  claim @unplaced.size == @groups.size and @sequence.size + @unplaced.sum() == @size
+  claim @sequence.size + @unplaced.sum() == @size
   claim every at, group in @groups { @sequence.count_of(at) + @unplaced[at] == group.members.size }
   claim is_rising(@open) and @open.all(group => group < @groups.size)
   claim every at, count in @unplaced { count >= 0 and @open.has(at) == (count > 0) }

@@ -53,7 +53,7 @@ fn Search.move_from(edit self, start: Size) -> Move? {
   }
 }
 
-fn Search.pick_kind(edit self, distance: Int) -> MoveKind {
+inline fn Search.pick_kind(edit self, distance: Int) -> MoveKind {
   // Each pin may leave something to mend, and a few costly moves would use up the steps for that.
   if is_far(distance) and @has_costly_moves() { return :swap }
 
